@@ -1,0 +1,2 @@
+# mixlog
+A library for C that reads traditional and RFC 5424 syslog messages, and writes each as one line of RFC 5424.
