@@ -1,0 +1,92 @@
+// A message's time, as the sender's clock showed it, and its RFC 3339 form.
+
+import time
+
+// Minutes east of UTC. RFC 5424 can write up to 23:59 either way.
+pub type Offset = Int where -1440 < it < 1440
+pub type Microsecond = Int where 0 <= it <= 999_999
+
+pub data WallTime {
+  hour: time.Hour,
+  minute: time.MinuteOrSecond,
+  second: time.MinuteOrSecond,
+  microsecond: Microsecond,
+}
+
+// What a clock showed, and how far ahead of UTC that clock is.
+pub data Stamp { date: time.Date, wall: WallTime, offset: Offset }
+
+pub const micros_per_minute = 60_000_000
+pub const micros_per_day = 86_400_000_000
+
+// Returns the instant, in microseconds since the start of 1970 in UTC.
+export fn Stamp.unix_micros(self) -> Int {
+  minutes = @wall.hour * 60 + @wall.minute - @offset
+  within_minute = @wall.second * 1_000_000 + @wall.microsecond
+  @date.day_number() * micros_per_day + minutes * micros_per_minute + within_minute
+}
+
+pub const digits = ascii_set("0123456789")
+
+// Reads a number of exactly `width` digits.
+pub fn number_at(bytes: [u8], at: Size, width: Size) -> Int? {
+  (try bytes.slice(at, at + width)).parse_digits(10)
+}
+
+// Reads "22:14:15" or "22:14:15.003", and returns what follows it too.
+pub fn read_wall_time(bytes: [u8]) -> (WallTime, [u8])? {
+  if bytes.size < 8 or bytes[2] != ':' or bytes[5] != ':' { return none }
+  hour = try time.Hour.of(try number_at(bytes, 0, 2))
+  minute = try time.MinuteOrSecond.of(try number_at(bytes, 3, 2))
+  second = try time.MinuteOrSecond.of(try number_at(bytes, 6, 2))
+  (microsecond, rest) = try read_fraction(bytes[8..])
+  (WallTime { hour, minute, second, microsecond }, rest)
+}
+
+// RFC 5424 allows six digits. Many senders write nine, so the rest are dropped.
+fn read_fraction(bytes: [u8]) -> (Microsecond, [u8])? {
+  rest = bytes.strip_prefix(".") else return (0, bytes)
+  fraction = rest.span(digits)
+  if fraction.is_empty() { return none }
+
+  var micros = 0
+  for place in 0..6 {
+    micros = micros * 10 + if place < fraction.size { Int(fraction[place]) - '0' } else { 0 }
+  }
+
+  (Microsecond(micros), rest[fraction.size..])
+}
+
+// Reads a whole word such as "2003-10-11T22:14:15.003-07:00".
+pub fn read_rfc3339(word: [u8]) -> Stamp? {
+  if word.size < 11 or word[10] is not 'T' | 't' { return none }
+  date = try time.Date.parse(word[..10])
+  (wall, zone) = try read_wall_time(word[11..])
+  Stamp { date, wall, offset: try read_offset(zone) }
+}
+
+fn read_offset(zone: [u8]) -> Offset? {
+  if zone is ['Z' | 'z'] { return 0 }
+  if zone is not ['+' | '-', _, _, ':', _, _] { return none }
+  hours = try time.Hour.of(try number_at(zone, 1, 2))
+  minutes = hours * 60 + try time.MinuteOrSecond.of(try number_at(zone, 4, 2))
+  if zone[0] == '-' { -minutes } else { minutes }
+}
+
+// Appends the time as RFC 5424 has it, with a fraction of 0, 3 or 6 digits.
+pub fn Stamp.add_to(self, edit out: Text) {
+  out.add("{@date.year.zero_pad(4)}-{@date.month.zero_pad(2)}-{@date.day.zero_pad(2)}")
+  out.add("T{@wall.hour.zero_pad(2)}:{@wall.minute.zero_pad(2)}:{@wall.second.zero_pad(2)}")
+  if @wall.microsecond % 1000 != 0 {
+    out.add(".{@wall.microsecond.zero_pad(6)}")
+  } else if @wall.microsecond != 0 {
+    out.add(".{(@wall.microsecond / 1000).zero_pad(3)}")
+  }
+
+  if @offset == 0 {
+    out.push('Z')
+  } else {
+    out.push(if @offset < 0 { '-' } else { '+' })
+    out.add("{(@offset.abs() / 60).zero_pad(2)}:{(@offset.abs() % 60).zero_pad(2)}")
+  }
+}
