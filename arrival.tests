@@ -7,7 +7,7 @@ fn arriving(at: Str, offset: Offset) -> Arrival {
 
 fn year_for(at: Str, offset: Offset, month: time.Month, day: time.Day, clock: Str) -> Int? {
   (wall, _) = stamp.read_wall_time(clock) else panic("a test's time is invalid")
-  arriving(at, offset).nearest(month, day, wall)?.date.year
+  arriving(at, offset).nearest(Yearless { month, day, wall })?.date.year
 }
 
 test year_for {

@@ -1,6 +1,7 @@
 // A message's time, as the sender's clock showed it, and its RFC 3339 form.
 
 import time
+import ./calendar
 
 // Minutes east of UTC. RFC 5424 can write up to 23:59 either way.
 pub type Offset = Int where -1440 < it < 1440
@@ -21,6 +22,8 @@ pub const micros_per_day = 86_400_000_000
 
 // Returns the instant, in microseconds since the start of 1970 in UTC.
 export fn Stamp.unix_micros(self) -> Int {
+  claim result == calendar.instant(@date.year, @date.month, @date.day, @wall, @offset)
+
   minutes = @wall.hour * 60 + @wall.minute - @offset
   within_minute = @wall.second * 1_000_000 + @wall.microsecond
   @date.day_number() * micros_per_day + minutes * micros_per_minute + within_minute
