@@ -1,0 +1,90 @@
+// A message's parts, whichever style it came in.
+
+import ./stamp { Stamp }
+
+// A message that's `unrecognized` has no header that could be read, so all but its priority is
+// text.
+pub type Style = rfc5424 | traditional | unrecognized
+
+pub type Facility = Int where 0 <= it <= 23
+pub type Severity = Int where 0 <= it <= 7
+
+pub const printable = ascii_set_where(c => '!' <= c <= '~')
+pub const max_host = 255
+pub const max_program = 48
+pub const max_process_id = 128
+pub const max_message_id = 32
+pub const max_name = 32
+
+// Whether RFC 5424 allows this as a part of the header.
+pub fn is_word(word: Str, max_size: Size) -> Bool {
+  word.size <= max_size and word.bytes.all(byte => '!' <= byte <= '~')
+}
+
+// Whether RFC 5424 allows this as the name of an element or a field.
+pub fn is_name(name: Str) -> Bool {
+  1 <= name.size <= max_name and name.bytes.all(byte => is_in_name(byte))
+}
+
+pub fn is_in_name(byte: u8) -> Bool { '!' <= byte <= '~' and byte is not '=' | ']' | '"' }
+
+// The value has had its backslash escapes undone, and may not be UTF-8.
+pub data Field { name: Str, value: List<u8> } where is_name(name)
+
+// A group of structured fields, such as [origin ip="192.0.2.1"].
+pub data Element { id: Str, fields: List<Field> } where is_name(id)
+
+// Marks what the sender didn't say.
+pub data Inferred {
+  // There was no priority, so it's user.notice, as RFC 3164 says.
+  priority: Bool = false,
+  // There was no time that could be read, so it's the arrival time.
+  time: Bool = false,
+  // The year is the one that's nearest the arrival.
+  year: Bool = false,
+  // The time had no zone, so its offset is the one that the collector gave.
+  offset: Bool = false,
+  // No program follows the host, so it may really be the first word of the text.
+  host: Bool = false,
+  // An RFC 5424 header broke off, so the text begins at the first part that couldn't be read.
+  layout: Bool = false,
+}
+
+// Its names and its text point into the bytes that it was read from.
+pub data Message {
+  style: Style,
+  facility: Facility,
+  severity: Severity,
+  // This is none only if an RFC 5424 sender said that it has no time.
+  time: Stamp?,
+  // Each of these four is empty if the message has none.
+  host: Str = "",
+  program: Str = "",
+  process_id: Str = "",
+  message_id: Str = "",
+  elements: List<Element> = [],
+  // Whether a byte order mark came before the text, which declares it to be UTF-8.
+  has_bom: Bool = false,
+  // The free text as it was sent, which may have line breaks and may not be UTF-8.
+  text: [u8] = [],
+  inferred: Inferred = Inferred {},
+}
+  where is_word(host, max_host)
+    and is_word(program, max_program)
+    and is_word(process_id, max_process_id)
+    and is_word(message_id, max_message_id)
+
+pub const bom = "\u{feff}"
+
+// The facility times 8, plus the severity.
+pub type Priority = Int where 0 <= it <= 191
+
+// Starts a message that has no other parts yet.
+pub fn Message.new(style: Style, priority: Priority, time: Stamp?) -> Message {
+  Message { style, facility: priority / 8, severity: priority % 8, time }
+}
+
+pub fn Message.with_text(take self, text: [u8]) -> Message {
+  rest = text.strip_prefix(bom)
+  Message { ..self, has_bom: rest is not none, text: rest else text }
+}

@@ -1,0 +1,90 @@
+// Reads the style of RFC 5424.
+
+import ./message { Message, Priority, Element, Field }
+import ./stamp { Stamp }
+
+const name_bytes = ascii_set_where(c => message.is_in_name(c))
+const quote_or_backslash = ascii_set("\"\\")
+
+// Reads what follows the priority, or returns none unless that begins with version 1 and a time. If
+// a later part is malformed, the parts before it are kept, and the text begins there.
+pub fn parse(priority: Priority, bytes: [u8]) -> Message? {
+  (word, after_time) = (try bytes.strip_prefix("1 ")).cut(' ')
+  time: Stamp? = if word is ['-'] { none } else { try stamp.read_rfc3339(word) }
+  var found = Message.new(:rfc5424, priority, time), rest = after_time else []
+
+  (found.host, rest) = header_word(rest, message.max_host) else return broken_at(found, rest)
+  (found.program, rest) = header_word(rest, message.max_program) else return broken_at(found, rest)
+  (found.process_id, rest) =
+    header_word(rest, message.max_process_id) else return broken_at(found, rest)
+  (found.message_id, rest) =
+    header_word(rest, message.max_message_id) else return broken_at(found, rest)
+  (found.elements, rest) = structured_data(rest) else return broken_at(found, rest)
+  found.with_text(rest)
+}
+
+fn broken_at(take found: Message, rest: [u8]) -> Message {
+  found.inferred.layout = true
+  found.with_text(rest)
+}
+
+// Each reader from here on returns what it read, and the bytes that follow.
+fn header_word(bytes: [u8], max_size: Size) -> (Str, [u8])? {
+  word = bytes.span(message.printable)
+  if not 1 <= word.size <= max_size { return none }
+  (if word is ['-'] { "" } else { word.as_str() }, try after_separator(bytes[word.size..]))
+}
+
+// A part ends at a space, or with the message.
+fn after_separator(bytes: [u8]) -> [u8]? {
+  if bytes.is_empty() { bytes } else { bytes.strip_prefix(" ") }
+}
+
+fn structured_data(bytes: [u8]) -> (List<Element>, [u8])? {
+  if bytes.strip_prefix("-") is some(rest) { return ([], try after_separator(rest)) }
+
+  var elements = List<Element>(), rest = bytes
+  while rest.starts_with("[") {
+    (next, after) = try element(rest[1..])
+    elements.push(next)
+    rest = after
+  }
+
+  if elements.is_empty() { return none }
+  (elements, try after_separator(rest))
+}
+
+fn element(bytes: [u8]) -> (Element, [u8])? {
+  (id, after_id) = try name(bytes)
+  var fields = List<Field>(), rest = after_id
+  while rest.starts_with(" ") {
+    (field_name, after_name) = try name(rest[1..])
+    (value, after_value) = try quoted_value(try after_name.strip_prefix("=\""))
+    fields.push(Field { name: field_name, value })
+    rest = after_value
+  }
+
+  (Element { id, fields }, try rest.strip_prefix("]"))
+}
+
+fn name(bytes: [u8]) -> (Str, [u8])? {
+  word = bytes.span(name_bytes)
+  if not 1 <= word.size <= message.max_name { return none }
+  (word.as_str(), bytes[word.size..])
+}
+
+// Reads up to the closing quote. A ] should be escaped, but it has only one meaning if it isn't.
+fn quoted_value(bytes: [u8]) -> (List<u8>, [u8])? {
+  var value = List<u8>(), rest = bytes
+  loop {
+    end = try rest.find_in(quote_or_backslash)
+    value.extend(rest[..end])
+    if rest[end] == '"' { return (value, rest[end + 1..]) }
+
+    // Before any other character, a backslash stands for itself.
+    is_escape = rest.get(end + 1) is some('"' | '\\' | ']')
+    kept = if is_escape { end + 1 } else { end }
+    value.push(rest[kept])
+    rest = rest[kept + 1..]
+  }
+}

@@ -1,0 +1,66 @@
+fn parsed(text: Str) -> Message { parse(13, text) else panic("it wasn't recognized") }
+
+fn fields_of(found: Message) -> List<Text> {
+  found.elements.flat_map(
+    group => group.fields.map(field => "{group.id}.{field.name}={field.value.utf8_lossy()}")
+  )
+}
+
+test "the header is separated from the text" {
+  found =
+    parsed("1 2003-10-11T22:14:15.003Z mymachine.example.com su 77 ID47 - \u{feff}'su root' failed")
+  expect found.time == stamp.read_rfc3339("2003-10-11T22:14:15.003Z")
+  expect found.host == "mymachine.example.com" and found.program == "su"
+  expect found.process_id == "77" and found.message_id == "ID47"
+  expect found.has_bom and found.text == "'su root' failed".bytes
+  expect found.inferred == message.Inferred {}
+}
+
+test "a dash means that there's none, which isn't a guess" {
+  expect parsed("1 - - - - - -") == Message.new(:rfc5424, 13, none)
+}
+
+test "structured fields are separated and unescaped" {
+  found = parsed(`1 - h p - - [a@1 x="1" x="q\"b\\s\]" e=""][b][c path="C:\new]"] [d] text`)
+  expect found.elements.map(group => group.id) == ["a@1", "b", "c"]
+  expect fields_of(found) == ["a@1.x=1", `a@1.x=q"b\s]`, "a@1.e=", `c.path=C:\new]`]
+  expect found.text == "[d] text".bytes and not found.inferred.layout
+}
+
+test "malformed structured data is kept as text, and marked" {
+  tail = each(
+    "",
+    "no data",
+    "-x",
+    "[",
+    "[]",
+    "[a x=1]",
+    `[a x="1"`,
+    `[a x="1\"]`,
+    `[a x="1" ]`,
+    "[a]text",
+    `[a][b x="\`,
+    "[a23456789012345678901234567890123]",
+  )
+  found = parsed("1 - h p 1 m {tail}")
+  expect found.message_id == "m" and found.elements.is_empty()
+  expect found.text == tail.bytes and found.inferred.layout
+}
+
+test "the text begins at a name that's too long" {
+  longest = "p".repeat(48)
+  expect parsed("1 - h {longest} - - - hi").program == longest
+
+  found = parsed("1 - h {longest}p - - - hi")
+  expect found.host == "h" and found.program == ""
+  expect found.text == "{longest}p - - - hi".bytes and found.inferred.layout
+}
+
+test "a name can't hold a line break" {
+  found = parsed("1 - a\nb p - - - hi")
+  expect found.host == "" and found.text == "a\nb p - - - hi".bytes and found.inferred.layout
+}
+
+test "other text isn't taken for this style" {
+  expect parse(13, each("", "1", "1 apple fell", "2 - - - - - -", "1 2003-10-11 h p - - -")) is none
+}
