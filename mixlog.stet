@@ -2,3 +2,4 @@
 
 import ./arrival
 import ./modern
+import ./traditional

@@ -1,0 +1,64 @@
+// This is 2027-01-06T00:00:00Z, from a sender that's an hour ahead of UTC.
+const today = Arrival { time: 1_799_193_600_000_000, offset: 60 }
+
+// The marks follow the time.
+fn time_of(text: Str) -> Text? {
+  found = try parse(13, "{text} host su: hi", today)
+  var written = ""
+  (try found.time).add_to(edit written)
+  if found.inferred.year { written.add(" year") }
+  if found.inferred.offset { written.add(" offset") }
+  written
+}
+
+test time_of {
+  "Oct 11 22:14:15"           => "2026-10-11T22:14:15+01:00 year offset"
+  "Jan  5 01:02:03"           => "2027-01-05T01:02:03+01:00 year offset"
+  "Jan 5 01:02:03"            => "2027-01-05T01:02:03+01:00 year offset"
+  " JAN 05 01:02:03.25:"      => "2027-01-05T01:02:03.250+01:00 year offset"
+  "Oct 11 2003 22:14:15"      => "2003-10-11T22:14:15+01:00 offset"
+  "2003-10-11T22:14:15-07:00" => "2003-10-11T22:14:15-07:00"
+  "Feb 30 01:02:03"           => none
+  "Feb 29 2027 01:02:03"      => none
+  "Jan 0 01:02:03"            => none
+  "Jan 005 01:02:03"          => none
+  "Jan 5 24:00:00"            => none
+  "Jan 5 01:02:034"           => none
+  "Jan 5 01:02"               => none
+  "Janet 5 01:02:03"          => none
+}
+
+// A host that's marked as a guess gets a question mark.
+fn parts_of(text: Str) -> Text? {
+  found = try parse(13, "Oct 11 22:14:15{text}", today)
+  mark = if found.inferred.host { "?" } else { "" }
+  "{found.host}{mark}|{found.program}|{found.process_id}|{found.text.utf8_lossy()}"
+}
+
+test parts_of {
+  " mymachine su: 'su root' failed" => "mymachine|su||'su root' failed"
+  " mail postfix/smtpd[77]: a: b"   => "mail|postfix/smtpd|77|a: b"
+  " h  cron[1]:tight"               => "h|cron|1|tight"
+  " h kernel:   indented"           => "h|kernel||  indented"
+  " h su:"                          => "h|su||"
+  " su: no host"                    => "|su||no host"
+  " su[77]: error: no host"         => "|su|77|error: no host"
+  " 192.0.2.1 su: hi"               => "192.0.2.1|su||hi"
+  " fe80::1%eth0 su: hi"            => "fe80::1%eth0|su||hi"
+  " 2001:db8:: su: hi"              => "2001:db8::|su||hi"
+  " h last message repeated"        => "h?|||last message repeated"
+  " h http://example.com"           => "h?|||http://example.com"
+  " h list[3] is bad"               => "h?|||list[3] is bad"
+  " *** restart ***"                => "|||*** restart ***"
+  " a\nb su: hi"                    => "|||a\nb su: hi"
+  ""                                => "|||"
+}
+
+test "a name that's too long for RFC 5424 stays in the text" {
+  (host, program, id) = ("h".repeat(255), "p".repeat(48), "1".repeat(128))
+  expect parts_of(" {host} {program}[{id}]: hi") == "{host}|{program}|{id}|hi"
+  expect parts_of(" {host}h su: hi") == "|||{host}h su: hi"
+  expect parts_of(" h {program}p: hi") == "h?|||{program}p: hi"
+  expect parts_of(" {program}p: hi") == "|||{program}p: hi"
+  expect parts_of(" h su[{id}1]: hi") == "h?|||su[{id}1]: hi"
+}
