@@ -1,5 +1,52 @@
 // Reads traditional and RFC 5424 syslog messages, and writes each as one line of RFC 5424.
 
-import ./arrival
+import ./arrival { Arrival, UnixMicros }
+import ./message { Message, Priority }
 import ./modern
+import ./stamp { Offset }
 import ./traditional
+
+pub type ParseError = empty | bad_arrival_time | bad_offset
+
+// This is user.notice, which RFC 3164 gives to a message that has no priority.
+const default_priority = 13
+
+// A sender's framing may leave these at the end of a message.
+const terminators = ascii_set("\n\r\0")
+
+// Reads one message. `arrival_micros` counts from the start of 1970 in UTC, and `offset_minutes` is
+// how far ahead of UTC the sender's clock is. No message is refused unless it's empty: what can't
+// be recognized is kept as text. The result points into `packet`.
+export fn parse(packet: [u8], arrival_micros: Int, offset_minutes: Int) -> Message
+    fails ParseError {
+  // These are tested here, since a value that broke a parameter's type would stop the C program.
+  time = UnixMicros.of(arrival_micros) else fail :bad_arrival_time
+  offset = Offset.of(offset_minutes) else fail :bad_offset
+
+  bytes = packet.trim_end_chars(terminators)
+  if bytes.is_empty() { fail :empty }
+
+  arrival = Arrival { time, offset }
+  if read_priority(bytes) is some((priority, rest)) {
+    return modern.parse(priority, rest) else parse_older(priority, rest, arrival)
+  }
+
+  var found = parse_older(default_priority, bytes, arrival)
+  found.inferred.priority = true
+  found
+}
+
+fn read_priority(bytes: [u8]) -> (Priority, [u8])? {
+  inside = try bytes.strip_prefix("<")
+  size = inside.skip(0, stamp.digits)
+  if size > 3 { return none }
+  (try Priority.of(try inside[..size].parse_digits(10)), try inside[size..].strip_prefix(">"))
+}
+
+fn parse_older(priority: Priority, bytes: [u8], arrival: Arrival) -> Message {
+  if traditional.parse(priority, bytes, arrival) is some(found) { return found }
+
+  var found = Message.new(:unrecognized, priority, arrival.stamp())
+  found.inferred.time = true
+  found.with_text(bytes)
+}
