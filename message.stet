@@ -50,6 +50,28 @@ pub data Inferred {
   layout: Bool = false,
 }
 
+// A line carries its marks as [inferred@32473 parts="year,offset"].
+pub const marks_id = "inferred@32473"
+pub const marks_field = "parts"
+
+// Lists the marks that are set, with commas between them.
+pub fn Inferred.names(self) -> Text {
+  var out = ""
+  add_name(edit out, "priority", @priority)
+  add_name(edit out, "time", @time)
+  add_name(edit out, "year", @year)
+  add_name(edit out, "offset", @offset)
+  add_name(edit out, "host", @host)
+  add_name(edit out, "layout", @layout)
+  out
+}
+
+fn add_name(edit out: Text, name: Str, is_set: Bool) {
+  if not is_set { return }
+  if not out.is_empty() { out.push(',') }
+  out.add(name)
+}
+
 // Its names and its text point into the bytes that it was read from.
 pub data Message {
   style: Style,

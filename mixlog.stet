@@ -1,12 +1,15 @@
 // Reads traditional and RFC 5424 syslog messages, and writes each as one line of RFC 5424.
 
 import ./arrival { Arrival, UnixMicros }
+import ./line { Loss }
 import ./message { Message, Priority }
 import ./modern
 import ./stamp { Offset }
 import ./traditional
 
-pub type ParseError = empty | bad_arrival_time | bad_offset
+// Why there's no result. `no_room` has the size of the header and the marks, which are never
+// dropped.
+pub type Problem = empty | bad_arrival_time | bad_offset | no_room(Size)
 
 // This is user.notice, which RFC 3164 gives to a message that has no priority.
 const default_priority = 13
@@ -17,8 +20,7 @@ const terminators = ascii_set("\n\r\0")
 // Reads one message. `arrival_micros` counts from the start of 1970 in UTC, and `offset_minutes` is
 // how far ahead of UTC the sender's clock is. No message is refused unless it's empty: what can't
 // be recognized is kept as text. The result points into `packet`.
-export fn parse(packet: [u8], arrival_micros: Int, offset_minutes: Int) -> Message
-    fails ParseError {
+export fn parse(packet: [u8], arrival_micros: Int, offset_minutes: Int) -> Message fails Problem {
   // These are tested here, since a value that broke a parameter's type would stop the C program.
   time = UnixMicros.of(arrival_micros) else fail :bad_arrival_time
   offset = Offset.of(offset_minutes) else fail :bad_offset
@@ -34,6 +36,23 @@ export fn parse(packet: [u8], arrival_micros: Int, offset_minutes: Int) -> Messa
   var found = parse_older(default_priority, bytes, arrival)
   found.inferred.priority = true
   found
+}
+
+pub data Written { size: Size, loss: Loss }
+
+// Reads one message as `parse` does, and writes it at the start of `buffer`, as one line of RFC
+// 5424 in UTF-8 with no newline or zero byte after it. The buffer's size is the relay's limit. It
+// mustn't overlap the packet. There's nothing to free.
+export fn rewrite(
+  packet: [u8],
+  arrival_micros: Int,
+  offset_minutes: Int,
+  edit buffer: [u8],
+) -> Written fails Problem {
+  entry = parse(packet, arrival_micros, offset_minutes)
+  fitted = line.within(entry, buffer.size) catch e { fail Problem.no_room(e.needed) }
+  buffer[..fitted.text.size].copy_from(fitted.text)
+  Written { size: fitted.text.size, loss: fitted.loss }
 }
 
 fn read_priority(bytes: [u8]) -> (Priority, [u8])? {
