@@ -1,0 +1,123 @@
+// Calls the library as a C program does.
+#include <pthread.h>
+#include <stdio.h>
+#include <stdlib.h>
+#include <string.h>
+#include "mixlog.h"
+
+#define EXPECT(condition) \
+  ((condition) ? (void)0 : (printf("tests.c:%d: failed: %s\n", __LINE__, #condition), exit(1)))
+#define EQUALS(view, text) ((view).size == strlen(text) && !memcmp((view).data, text, (view).size))
+
+// This is two seconds into 2027, in UTC.
+static const int64_t NEW_YEAR = 1798761602000000;
+
+static const char OLD[] = "<34>Dec 31 23:59:58 gate su[77]: café\nclosed";
+static const char OLD_REWRITTEN[] =
+    "<34>1 2026-12-31T23:59:58Z gate su 77 - [inferred@32473 parts=\"year,offset\"] café#012closed";
+
+static mixlog_Bytes bytes(const char *text) {
+  return (mixlog_Bytes){(const uint8_t *)text, strlen(text)};
+}
+
+static void test_traditional_parts(void) {
+  mixlog_MessageOrProblem result = mixlog_parse(bytes(OLD), NEW_YEAR, 0);
+  EXPECT(result.kind == mixlog_MessageOrProblem_ok);
+  mixlog_Message *message = &result.ok;
+  EXPECT(message->style == mixlog_Style_traditional);
+  EXPECT(message->facility == 4 && message->severity == 2);
+  EXPECT(EQUALS(message->host, "gate") && EQUALS(message->program, "su"));
+  EXPECT(EQUALS(message->text, "café\nclosed"));
+  EXPECT(message->inferred.year && !message->inferred.host);
+  EXPECT(message->time.is_some);
+  EXPECT(mixlog_Stamp_unix_micros(&message->time.value) == NEW_YEAR - 4000000);
+  mixlog_drop_Message(message);
+}
+
+static void test_structured_fields(void) {
+  mixlog_MessageOrProblem result =
+      mixlog_parse(bytes("<14>1 - h app - - [login@1 user=\"a\\\"b\" ok=\"no\"]"), NEW_YEAR, 0);
+  EXPECT(result.kind == mixlog_MessageOrProblem_ok);
+  EXPECT(result.ok.style == mixlog_Style_rfc5424 && result.ok.elements.size == 1);
+  mixlog_Element *login = &result.ok.elements.data[0];
+  EXPECT(EQUALS(login->id, "login@1") && login->fields.size == 2);
+  EXPECT(EQUALS(login->fields.data[0].name, "user") && EQUALS(login->fields.data[0].value, "a\"b"));
+  mixlog_drop_Message(&result.ok);
+}
+
+// Each limit gives a start of the same line, and leaves the rest of the buffer alone.
+static void *test_every_limit(void *unused) {
+  size_t whole = strlen(OLD_REWRITTEN), needed = (size_t)(strchr(OLD_REWRITTEN, ']') + 1 - OLD_REWRITTEN);
+  for (size_t limit = 0; limit < 120; limit++) {
+    uint8_t buffer[128];
+    memset(buffer, 0xff, sizeof buffer);
+    mixlog_WrittenOrProblem result =
+        mixlog_rewrite(bytes(OLD), NEW_YEAR, 0, (mixlog_MutableBytes){buffer, limit});
+
+    size_t size = 0;
+    if (limit < needed) {
+      EXPECT(result.kind == mixlog_WrittenOrProblem_failed);
+      EXPECT(result.failed.kind == mixlog_Problem_no_room && result.failed.no_room == (int64_t)needed);
+    } else {
+      EXPECT(result.kind == mixlog_WrittenOrProblem_ok);
+      size = (size_t)result.ok.size;
+      EXPECT(needed <= size && size <= limit && !memcmp(buffer, OLD_REWRITTEN, size));
+      EXPECT(result.ok.loss == (limit < whole ? mixlog_Loss_text : mixlog_Loss_nothing));
+      EXPECT((size == whole) == (limit >= whole));
+    }
+
+    for (size_t at = size; at < sizeof buffer; at++) EXPECT(buffer[at] == 0xff);
+  }
+
+  return unused;
+}
+
+static void test_threads(void) {
+  pthread_t threads[8];
+  for (int i = 0; i < 8; i++) EXPECT(!pthread_create(&threads[i], NULL, test_every_limit, NULL));
+  for (int i = 0; i < 8; i++) EXPECT(!pthread_join(threads[i], NULL));
+}
+
+static bool is_refused(mixlog_Bytes packet, int64_t arrival, int64_t offset, uint8_t problem) {
+  mixlog_WrittenOrProblem result = mixlog_rewrite(packet, arrival, offset, (mixlog_MutableBytes){NULL, 0});
+  return result.kind == mixlog_WrittenOrProblem_failed && result.failed.kind == problem;
+}
+
+static void test_refusals(void) {
+  EXPECT(is_refused((mixlog_Bytes){NULL, 0}, NEW_YEAR, 0, mixlog_Problem_empty));
+  EXPECT(is_refused(bytes(OLD), INT64_MIN, 0, mixlog_Problem_bad_arrival_time));
+  EXPECT(is_refused(bytes(OLD), NEW_YEAR, 3600, mixlog_Problem_bad_offset));
+  EXPECT(is_refused(bytes(OLD), NEW_YEAR, 0, mixlog_Problem_no_room));
+}
+
+// Makes a message of 16 MB, far more than a datagram holds, by repeating `piece`.
+static void test_huge(const char *start, const char *piece, const char *end, mixlog_Loss loss) {
+  enum { SIZE = 16 << 20 };
+  char *packet = malloc(SIZE + 100);
+  EXPECT(packet);
+  char *at = stpcpy(packet, start);
+  while (at < packet + SIZE) at = stpcpy(at, piece);
+  strcpy(at, end);
+
+  uint8_t buffer[2048];
+  mixlog_WrittenOrProblem result =
+      mixlog_rewrite(bytes(packet), NEW_YEAR, 0, (mixlog_MutableBytes){buffer, sizeof buffer});
+  EXPECT(result.kind == mixlog_WrittenOrProblem_ok && result.ok.loss == loss);
+  EXPECT(!memchr(buffer, '\n', (size_t)result.ok.size));
+  free(packet);
+}
+
+int main(void) {
+  test_traditional_parts();
+  test_structured_fields();
+  test_every_limit(NULL);
+  test_threads();
+  test_refusals();
+  test_huge("<14>", "\n", "!", mixlog_Loss_text);
+  test_huge("<14>Jan", " ", "!", mixlog_Loss_text);
+  test_huge("<14>1 - - - - - ", "[a]", " hi", mixlog_Loss_fields);
+  test_huge("<14>1 - - - - - [a", " b=\"c\"", "] hi", mixlog_Loss_fields);
+  test_huge("<14>1 - - - - - [a b=\"", "\\\\", "\"] hi", mixlog_Loss_fields);
+  test_huge("<14>1 - - - - - [a b=\"", "\\x", "", mixlog_Loss_text);
+  puts("The C tests passed.");
+}
