@@ -3,5 +3,9 @@
 set -eu
 
 stet build --lib c mixlog.stet -o dist/c
-cc -O2 -Wall -Wextra -Werror -iquote dist/c hosts/c/tests.c dist/c/libmixlog.a -pthread -o dist/tests
+for program in tests collector; do
+  cc -O2 -Wall -Wextra -Werror -iquote dist/c "hosts/c/$program.c" dist/c/libmixlog.a -pthread -o "dist/$program"
+done
+
 dist/tests
+COLLECTOR=dist/collector python3 -B -m unittest discover -s hosts/c
