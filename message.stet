@@ -66,6 +66,26 @@ pub fn Inferred.names(self) -> Text {
   out
 }
 
+// Reads an element that an earlier relay wrote. Returns none if it says anything else, however
+// little.
+pub fn Element.marks(self) -> Inferred? {
+  if @id != marks_id { return none }
+  [field] = @fields else return none
+  names = (try field.value.utf8()).split(',').list()
+  marks = Inferred {
+    priority: names.has("priority"),
+    time: names.has("time"),
+    year: names.has("year"),
+    offset: names.has("offset"),
+    host: names.has("host"),
+    layout: names.has("layout"),
+  }
+
+  is_exact =
+    field.name == marks_field and not field.value.is_empty() and field.value == marks.names().bytes
+  if is_exact { marks } else { none }
+}
+
 fn add_name(edit out: Text, name: Str, is_set: Bool) {
   if not is_set { return }
   if not out.is_empty() { out.push(',') }

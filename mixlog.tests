@@ -107,3 +107,7 @@ test "there's no line if the header and its marks don't fit" {
   expect relayed("<0>hi", 63) == (marked, :text)
   expect relayed("<0>hi", 62) fails :no_room(63)
 }
+
+test "a second relay with a lower limit can't drop the first one's marks" {
+  expect relayed(rewritten("<0>hi"), 62) fails :no_room(63)
+}

@@ -20,6 +20,14 @@ pub fn parse(priority: Priority, bytes: [u8]) -> Message? {
   (found.message_id, rest) =
     header_word(rest, message.max_message_id) else return broken_at(found, rest)
   (found.elements, rest) = structured_data(rest) else return broken_at(found, rest)
+
+  // As a mere element, an earlier relay's marks could be dropped, and its guesses would pass for
+  // facts.
+  if found.elements.first()?.marks() is some(marks) {
+    found.inferred = marks
+    found.elements.remove(0)
+  }
+
   found.with_text(rest)
 }
 

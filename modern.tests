@@ -64,3 +64,15 @@ test "a name can't hold a line break" {
 test "other text isn't taken for this style" {
   expect parse(13, each("", "1", "1 apple fell", "2 - - - - - -", "1 2003-10-11 h p - - -")) is none
 }
+
+test "an earlier relay's marks are read as marks" {
+  found = parsed(`1 - - - - - [inferred@32473 parts="year,offset"][a]`)
+  expect found.inferred == message.Inferred { year: true, offset: true }
+  expect found.elements.map(group => group.id) == ["a"]
+}
+
+test "an element that only looks like the marks is kept as it is" {
+  fields = each("", ` parts=""`, ` parts="year,moon"`, ` part="year"`, ` parts="year" more="1"`)
+  found = parsed("1 - - - - - [inferred@32473{fields}]")
+  expect found.inferred == message.Inferred {} and found.elements.size == 1
+}
