@@ -1,0 +1,161 @@
+// Compares whole rewrites with a plain model, and tries the rules on jumbled messages.
+
+import time
+import ../mixlog
+
+// This is 2027-01-06T00:00:00Z.
+const now = 1_799_193_600_000_000
+
+// Returns none if there's no line.
+fn relayed(packet: [u8], limit: Size, arrival: Int = now, offset: Int = 0) -> Text? {
+  var buffer = List.filled(limit, u8(0))
+  written = mixlog.rewrite(packet, arrival, offset, edit buffer) catch e {
+    expect e is :no_room(_) | :empty
+    return none
+  }
+
+  buffer[..written.size].utf8() else panic("the line isn't UTF-8")
+}
+
+// A character, as it's sent and written in the free text and in a value.
+table Glyph | sent: Str  | in_text: Str | sent_in_value: Str | in_value: Str {
+  letter    | "x"        | "x"          | "x"                | "x"
+  space     | " "        | " "          | " "                | " "
+  quote     | `"`        | `"`          | `\"`               | `\"`
+  backslash | `\`        | `\`          | `\\`               | `\\`
+  bracket   | "]"        | "]"          | "]"                | `\]`
+  wide      | "€"        | "€"          | "€"                | "€"
+  tab       | "\t"       | "#011"       | "\t"               | "#011"
+  separator | "\u{2028}" | "#u2028"     | "\u{2028}"         | "#u2028"
+}
+
+type Value = List<Glyph> where it.size <= 3
+type Fields = List<Value> where it.size <= 3
+type Elements = List<Fields> where it.size <= 3
+type Glyphs = List<Glyph> where it.size <= 8
+
+const header = "<14>1 - h p - - "
+
+// Lists every line that the message may become, from the shortest to the whole.
+fn allowed_lines(elements: Elements, text: Glyphs) -> List<Text> {
+  var lines: List<Text> = ["{header}-"], so_far: Text = header
+  for index, fields in elements {
+    so_far.add("[e{index}")
+    lines.push("{so_far}]")
+    for value in fields {
+      so_far.add(" k=\"{value.map(glyph => glyph.in_value).join("")}\"")
+      lines.push("{so_far}]")
+    }
+
+    so_far.add("]")
+  }
+
+  so_far.add(if elements.is_empty() { "- " } else { " " })
+  for glyph in text {
+    so_far.add(glyph.in_text)
+    lines.push(so_far)
+  }
+
+  lines
+}
+
+fn packet_of(elements: Elements, text: Glyphs) -> Text {
+  var packet: Text = header
+  for index, fields in elements {
+    packet.add("[e{index}")
+    for value in fields {
+      packet.add(" k=\"{value.map(glyph => glyph.sent_in_value).join("")}\"")
+    }
+
+    packet.add("]")
+  }
+
+  if elements.is_empty() { packet.add("-") }
+  "{packet} {text.map(glyph => glyph.sent).join("")}"
+}
+
+test "every limit gives the longest allowed line that fits" (elements: Elements, text: Glyphs) {
+  packet = packet_of(elements, text)
+  lines = allowed_lines(elements, text)
+  for limit in header.size..lines[lines.size - 1].size + 2 {
+    expect relayed(packet, limit) == lines.last_where(line => line.size <= limit)
+  }
+}
+
+type ArrivalSecond = Int where 0 <= it < 250_000_000_000
+type HalfYearOfSeconds = Int where -182 * 86_400 <= it <= 182 * 86_400
+type Offset = Int where -1440 < it < 1440
+
+test "a message that's within half a year gets its true time back" (
+  arrival: ArrivalSecond,
+  delay: HalfYearOfSeconds,
+  offset: Offset,
+) {
+  sent = Moment.from_seconds(arrival - delay)
+  local = Moment.from_seconds(arrival - delay + offset * 60)
+  (date, clock) = (time.date(local), time.time_of_day(local))
+  month = time.month_names[date.month - 1][..3]
+  wall = "{clock.hour.zero_pad(2)}:{clock.minute.zero_pad(2)}:{clock.second.zero_pad(2)}"
+  line = relayed("<14>{month} {date.day} {wall} h p: hi", 480, arrival * 1_000_000, offset)
+  expect time.parse(line?.split(' ').get(1) else "") == sent
+}
+
+const openings: [Str] = [
+  "",
+  "<14>",
+  "<14>1 ",
+  "<14>1 - ",
+  "<14>1 2003-10-11T22:14:15.5+02:00 h p 1 m ",
+  `<14>1 - - - - - [a k="`,
+  "<14>Feb 29 22:14:15 ",
+  "Oct 11 2003 22:14:15 h ",
+]
+
+const fragments: [Str] = [
+  " ",
+  "-",
+  "a",
+  ":",
+  "[",
+  "]",
+  "=",
+  `"`,
+  `\`,
+  `[a k="v"]`,
+  `"] `,
+  "su[1]: ",
+  "\n",
+  "\r",
+  "\0",
+  "#",
+  "#012",
+  "#u",
+  "20",
+  "é",
+  "\u{85}",
+  "\u{2029}",
+  "\u{feff}",
+]
+
+type OpeningIndex = Int where 0 <= it < openings.size
+type FragmentIndex = Int where 0 <= it < fragments.size
+type Part = fragment(FragmentIndex) | byte(u8)
+
+test "a jumble becomes at most one line, which a second relay leaves as it is" (
+  opening: OpeningIndex,
+  parts: List<Part>,
+  limit: u8,
+) {
+  var packet = copy openings[opening].bytes
+  for part in parts {
+    match part {
+      :fragment(index) => packet.extend(fragments[index])
+      :byte(byte) => packet.push(byte)
+    }
+  }
+
+  line = relayed(packet, limit) else return
+  expect line.char_list().all(char => Int(char) is not 0..=0x1f | 0x7f..=0x9f | 0x2028 | 0x2029)
+  expect mixlog.parse(line, now, 0).style is :rfc5424
+  expect relayed(line, limit, 0, 600) == line
+}
