@@ -1,5 +1,7 @@
 // Reads traditional and RFC 5424 syslog messages, and writes each as one line of RFC 5424.
 
+must not panic
+
 import ./arrival { Arrival, UnixMicros }
 import ./line { Loss }
 import ./message { Message, Priority }
@@ -21,6 +23,8 @@ const terminators = ascii_set("\n\r\0")
 // how far ahead of UTC the sender's clock is. No message is refused unless it's empty: what can't
 // be recognized is kept as text. The result points into `packet`.
 export fn parse(packet: [u8], arrival_micros: Int, offset_minutes: Int) -> Message fails Problem {
+  claim terminates
+
   // These are tested here, since a value that broke a parameter's type would stop the C program.
   time = UnixMicros.of(arrival_micros) else fail :bad_arrival_time
   offset = Offset.of(offset_minutes) else fail :bad_offset
@@ -49,6 +53,8 @@ export fn rewrite(
   offset_minutes: Int,
   edit buffer: [u8],
 ) -> Written fails Problem {
+  claim terminates
+
   entry = parse(packet, arrival_micros, offset_minutes)
   fitted = line.within(entry, buffer.size) catch e { fail Problem.no_room(e.needed) }
   buffer[..fitted.text.size].copy_from(fitted.text)

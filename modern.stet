@@ -63,6 +63,8 @@ fn structured_data(bytes: [u8]) -> (List<Element>, [u8])? {
 }
 
 fn element(bytes: [u8]) -> (Element, [u8])? {
+  claim if result is some((_, rest)) { rest.size < bytes.size }
+
   (id, after_id) = try name(bytes)
   var fields = List<Field>(), rest = after_id
   while rest.starts_with(" ") {
@@ -83,6 +85,8 @@ fn name(bytes: [u8]) -> (Str, [u8])? {
 
 // Reads up to the closing quote. A ] should be escaped, but it has only one meaning if it isn't.
 fn quoted_value(bytes: [u8]) -> (List<u8>, [u8])? {
+  claim if result is some((_, rest)) { rest.size < bytes.size }
+
   var value = List<u8>(), rest = bytes
   loop {
     end = try rest.find_in(quote_or_backslash)
