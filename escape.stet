@@ -3,18 +3,36 @@
 // An escape is "#012", with a byte in octal as rsyslog writes it, or "#u2028", with a character in
 // hex. Neither needs escaping itself, so a line that passes through again doesn't change.
 
+import ./rules { is_one_line }
+
 const plain_in_text = ascii_set_where(c => ' ' <= c <= '~')
 const plain_in_value = plain_in_text.without(`"\]`)
 
 // Appends free text.
-pub fn add_text(edit out: Text, bytes: [u8]) { add_escaped(edit out, bytes, plain_in_text) }
+pub fn add_text(edit out: Text, bytes: [u8]) {
+  claim if is_one_line(old out) { is_one_line(out) }
+
+  add_escaped(edit out, bytes, plain_in_text)
+}
 
 // Appends what goes between a structured field's quotes.
-pub fn add_value(edit out: Text, bytes: [u8]) { add_escaped(edit out, bytes, plain_in_value) }
+pub fn add_value(edit out: Text, bytes: [u8]) {
+  claim if is_one_line(old out) { is_one_line(out) }
+
+  add_escaped(edit out, bytes, plain_in_value)
+}
 
 fn add_escaped(edit out: Text, bytes: [u8], plain: AsciiSet) {
+  proved require every byte: u8 {
+    if plain.has(byte) { ' ' <= byte <= '~' }
+  }
+
+  claim if is_one_line(old out) { is_one_line(out) }
+
   var rest = bytes
   while not rest.is_empty() {
+    invariant if is_one_line(old out) { is_one_line(out) }
+
     run = rest.span(plain)
     out.add(run.as_str())
     rest = rest[run.size..]
@@ -25,6 +43,7 @@ fn add_escaped(edit out: Text, bytes: [u8], plain: AsciiSet) {
 // Appends the first character, or the first byte if that doesn't begin one. Returns its size.
 fn add_special(edit out: Text, bytes: [u8]) -> Size {
   require not bytes.is_empty()
+  claim if is_one_line(old out) { is_one_line(out) }
 
   byte = bytes[0]
   if byte is '"' | '\\' | ']' {

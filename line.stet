@@ -2,6 +2,7 @@
 
 import ./escape
 import ./message { Message, Element, Field }
+import ./rules { is_one_line, is_printable }
 
 // What a line left out in order to fit. `fields` means all of the free text, and some fields too.
 pub type Loss = nothing | text | fields
@@ -12,6 +13,8 @@ pub data Line { text: Text, loss: Loss }
 pub data NoRoom { needed: Size }
 
 pub fn within(entry: Message, limit: Size) -> Line fails NoRoom {
+  claim if succeeds { result.text.size <= limit and is_one_line(result.text) }
+
   var out = structure(entry, Int.max_value())
   structure_size = out.size
   if structure_size > limit {
@@ -35,6 +38,8 @@ pub fn within(entry: Message, limit: Size) -> Line fails NoRoom {
 
 // Returns the header and the marks whatever their size, and then the fields that fit.
 fn structure(entry: Message, limit: Int) -> Text {
+  claim is_one_line(result)
+
   var out = header(entry)
   header_size = out.size
   if entry.inferred != message.Inferred {} {
@@ -51,6 +56,8 @@ fn structure(entry: Message, limit: Int) -> Text {
 
 // Returns all that comes before the structured data.
 fn header(entry: Message) -> Text {
+  claim is_printable(result)
+
   var out = "<{entry.facility * 8 + entry.severity}>1 "
   if entry.time is some(stamp) { stamp.add_to(edit out) } else { out.push('-') }
   add_word(edit out, entry.host)
@@ -62,6 +69,8 @@ fn header(entry: Message) -> Text {
 }
 
 fn add_word(edit out: Text, word: Str) {
+  claim if is_printable(old out) and is_printable(word) { is_printable(out) }
+
   out.push(' ')
   out.add(if word.is_empty() { "-" } else { word })
 }
@@ -69,6 +78,8 @@ fn add_word(edit out: Text, word: Str) {
 // Appends the element up to the first field that doesn't fit, and returns whether that's all of it.
 // A value is never shortened, since it would pass for a true one.
 fn add_element(edit out: Text, element: Element, limit: Int) -> Bool {
+  claim if is_one_line(old out) { is_one_line(out) }
+
   if out.size + "[]".size + element.id.size > limit { return false }
 
   out.add("[{element.id}")
@@ -87,6 +98,8 @@ fn add_element(edit out: Text, element: Element, limit: Int) -> Bool {
 }
 
 fn add_field(edit out: Text, field: Field) {
+  claim if is_one_line(old out) { is_one_line(out) }
+
   out.add(" {field.name}=\"")
   escape.add_value(edit out, field.value)
   out.push('"')

@@ -1,5 +1,6 @@
 // A message's parts, whichever style it came in.
 
+import ./rules { is_printable }
 import ./stamp { Stamp }
 
 // A message that's `unrecognized` has no header that could be read, so all but its priority is
@@ -56,6 +57,8 @@ pub const marks_field = "parts"
 
 // Lists the marks that are set, with commas between them.
 pub fn Inferred.names(self) -> Text {
+  claim is_printable(result)
+
   var out = ""
   add_name(edit out, "priority", @priority)
   add_name(edit out, "time", @time)
@@ -87,6 +90,8 @@ pub fn Element.marks(self) -> Inferred? {
 }
 
 fn add_name(edit out: Text, name: Str, is_set: Bool) {
+  claim if is_printable(old out) and is_printable(name) { is_printable(out) }
+
   if not is_set { return }
   if not out.is_empty() { out.push(',') }
   out.add(name)

@@ -6,6 +6,7 @@ import ./arrival { Arrival, UnixMicros }
 import ./line { Loss }
 import ./message { Message, Priority }
 import ./modern
+import ./rules { is_one_line }
 import ./stamp { Offset }
 import ./traditional
 
@@ -54,6 +55,11 @@ export fn rewrite(
   edit buffer: [u8],
 ) -> Written fails Problem {
   claim terminates
+  claim if succeeds {
+    result.size <= buffer.size and is_one_line(buffer[..result.size])
+  }
+
+  claim if succeeds { is_utf8(buffer[..result.size]) }
 
   entry = parse(packet, arrival_micros, offset_minutes)
   fitted = line.within(entry, buffer.size) catch e { fail Problem.no_room(e.needed) }

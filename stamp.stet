@@ -2,6 +2,7 @@
 
 import time
 import ./calendar
+import ./rules { is_printable }
 
 // Minutes east of UTC. RFC 5424 can write up to 23:59 either way.
 pub type Offset = Int where -1440 < it < 1440
@@ -78,6 +79,8 @@ fn read_offset(zone: [u8]) -> Offset? {
 
 // Appends the time as RFC 5424 has it, with a fraction of 0, 3 or 6 digits.
 pub fn Stamp.add_to(self, edit out: Text) {
+  claim if is_printable(old out) { is_printable(out) }
+
   out.add("{@date.year.zero_pad(4)}-{@date.month.zero_pad(2)}-{@date.day.zero_pad(2)}")
   out.add("T{@wall.hour.zero_pad(2)}:{@wall.minute.zero_pad(2)}:{@wall.second.zero_pad(2)}")
   if @wall.microsecond % 1000 != 0 {
