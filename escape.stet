@@ -3,7 +3,7 @@
 // An escape is "#012", with a byte in octal as rsyslog writes it, or "#u2028", with a character in
 // hex. Neither needs escaping itself, so a line that passes through again doesn't change.
 
-import ./rules { is_one_line }
+import ./rules { can_cut, escape_length, is_one_line }
 
 const plain_in_text = ascii_set_where(c => ' ' <= c <= '~')
 const plain_in_value = plain_in_text.without(`"\]`)
@@ -11,6 +11,7 @@ const plain_in_value = plain_in_text.without(`"\]`)
 // Appends free text.
 pub fn add_text(edit out: Text, bytes: [u8]) {
   claim if is_one_line(old out) { is_one_line(out) }
+  claim (old out).bytes.is_prefix_of(out)
 
   add_escaped(edit out, bytes, plain_in_text)
 }
@@ -18,6 +19,7 @@ pub fn add_text(edit out: Text, bytes: [u8]) {
 // Appends what goes between a structured field's quotes.
 pub fn add_value(edit out: Text, bytes: [u8]) {
   claim if is_one_line(old out) { is_one_line(out) }
+  claim (old out).bytes.is_prefix_of(out)
 
   add_escaped(edit out, bytes, plain_in_value)
 }
@@ -28,6 +30,7 @@ fn add_escaped(edit out: Text, bytes: [u8], plain: AsciiSet) {
   }
 
   claim if is_one_line(old out) { is_one_line(out) }
+  claim (old out).bytes.is_prefix_of(out)
 
   var rest = bytes
   while not rest.is_empty() {
@@ -44,6 +47,7 @@ fn add_escaped(edit out: Text, bytes: [u8], plain: AsciiSet) {
 fn add_special(edit out: Text, bytes: [u8]) -> Size {
   require not bytes.is_empty()
   claim if is_one_line(old out) { is_one_line(out) }
+  claim (old out).bytes.is_prefix_of(out)
 
   byte = bytes[0]
   if byte is '"' | '\\' | ']' {
@@ -77,6 +81,10 @@ const longest_escape = 6
 // Returns the longest start of the line that's within `limit` bytes, and splits no character or
 // escape. An escape that an earlier relay wrote is kept whole too.
 pub fn shorten(line: Str, limit: Size) -> Str {
+  claim result.size <= min(limit, line.size) and result == line[..result.size]
+  claim can_cut(line, result.size)
+  claim every end in result.size + 1..=limit { not can_cut(line, end) }
+
   kept = line.first_bytes(limit)
   for at in max(kept.size - longest_escape + 1, 0)..kept.size {
     if at + escape_size(line, at) > kept.size { return line[..at] }
@@ -88,6 +96,7 @@ pub fn shorten(line: Str, limit: Size) -> Str {
 // Returns 0 if no escape begins there.
 fn escape_size(line: [u8], at: Size) -> Size {
   require at <= line.size
+  claim result == escape_length(line, at)
 
   match line[at..] {
     ['#', '0'..='3', '0'..='7', '0'..='7', ..] => 4

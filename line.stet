@@ -2,7 +2,7 @@
 
 import ./escape
 import ./message { Message, Element, Field }
-import ./rules { is_one_line, is_printable }
+import ./rules { can_cut, is_one_line, is_printable }
 
 // What a line left out in order to fit. `fields` means all of the free text, and some fields too.
 pub type Loss = nothing | text | fields
@@ -13,49 +13,82 @@ pub data Line { text: Text, loss: Loss }
 pub data NoRoom { needed: Size }
 
 pub fn within(entry: Message, limit: Size) -> Line fails NoRoom {
+  spec whole = whole_line(entry)
+  spec head = head_of(entry)
+  claim fails == (limit < head.size + Int(not entry.inferred.is_any()))
   claim if succeeds { result.text.size <= limit and is_one_line(result.text) }
+  claim if succeeds { head.bytes.is_prefix_of(result.text) }
 
-  var out = structure(entry, Int.max_value())
-  structure_size = out.size
-  if structure_size > limit {
-    out = structure(entry, limit)
-    if out.size > limit { fail NoRoom { needed: out.size } }
-    return Line { text: out, loss: :fields }
+  // Nothing goes unless it has to, and the text goes first.
+  claim if succeeds { (result.loss is :nothing) == (whole.text.size <= limit) }
+  claim if succeeds { (result.loss is :fields) == (whole.structure_end > limit) }
+  claim if succeeds and result.loss is :nothing { result.text == whole.text }
+  claim if succeeds and result.loss is :text {
+    whole.structure_end <= result.text.size
+      and result.text.bytes.is_prefix_of(whole.text)
+      and can_cut(whole.text, result.text.size)
+      and every end in max(result.text.size, whole.text_start) + 1..=limit {
+        not can_cut(whole.text, end)
+      }
   }
 
-  if entry.text.is_empty() { return Line { text: out, loss: :nothing } }
+  var draft = whole_line(entry)
+  if draft.text.size <= limit { return Line { text: draft.text, loss: :nothing } }
 
-  out.push(' ')
-  if entry.has_bom { out.add(message.bom) }
-  text_start = out.size
-  escape.add_text(edit out, entry.text)
-  if out.size <= limit { return Line { text: out, loss: :nothing } }
+  if draft.structure_end <= limit {
+    kept = escape.shorten(draft.text, limit).size
+    end = if kept > draft.text_start { kept } else { draft.structure_end }
+    var text = take draft.text
+    text.truncate(end)
+    return Line { text, loss: :text }
+  }
 
-  kept = escape.shorten(out, limit).size
-  out.truncate(if kept > text_start { kept } else { structure_size })
-  Line { text: out, loss: :text }
+  text = structure(entry, limit)
+  if text.size > limit { fail NoRoom { needed: text.size } }
+  Line { text, loss: :fields }
+}
+
+// Between the structure and the free text there's a space, and perhaps a byte order mark.
+data WholeLine { text: Text, structure_end: Size, text_start: Size }
+
+fn whole_line(entry: Message) -> WholeLine {
+  claim is_one_line(result.text)
+  claim result.structure_end <= result.text_start <= result.text.size
+  claim result.text.bytes[..result.structure_end] == structure(entry, Int.max_value()).bytes
+  claim can_cut(result.text, result.structure_end)
+
+  var text = structure(entry, Int.max_value())
+  structure_end = text.size
+  if entry.text.is_empty() {
+    return WholeLine { text, structure_end, text_start: structure_end }
+  }
+
+  text.push(' ')
+  if entry.has_bom { text.add(message.bom) }
+  text_start = text.size
+  escape.add_text(edit text, entry.text)
+  WholeLine { text, structure_end, text_start }
 }
 
 // Returns the header and the marks whatever their size, and then the fields that fit.
 fn structure(entry: Message, limit: Int) -> Text {
+  spec least = head_of(entry).size + Int(not entry.inferred.is_any())
   claim is_one_line(result)
+  claim head_of(entry).bytes.is_prefix_of(result)
+  claim least <= result.size <= max(least, limit)
 
-  var out = header(entry)
-  header_size = out.size
-  if entry.inferred != message.Inferred {} {
-    out.add("[{message.marks_id} {message.marks_field}=\"{entry.inferred.names()}\"]")
-  }
-
+  var out = head_of(entry)
+  head_size = out.size
   for element in entry.elements {
     if not add_element(edit out, element, limit) { break }
   }
 
-  if out.size == header_size { out.push('-') }
+  if out.size == head_size and not entry.inferred.is_any() { out.push('-') }
   out
 }
 
-// Returns all that comes before the structured data.
-fn header(entry: Message) -> Text {
+// Returns the header and the marks, which no line is without.
+fn head_of(entry: Message) -> Text {
   claim is_printable(result)
 
   var out = "<{entry.facility * 8 + entry.severity}>1 "
@@ -65,6 +98,10 @@ fn header(entry: Message) -> Text {
   add_word(edit out, entry.process_id)
   add_word(edit out, entry.message_id)
   out.push(' ')
+  if entry.inferred.is_any() {
+    out.add("[{message.marks_id} {message.marks_field}=\"{entry.inferred.names()}\"]")
+  }
+
   out
 }
 
@@ -78,7 +115,9 @@ fn add_word(edit out: Text, word: Str) {
 // Appends the element up to the first field that doesn't fit, and returns whether that's all of it.
 // A value is never shortened, since it would pass for a true one.
 fn add_element(edit out: Text, element: Element, limit: Int) -> Bool {
+  claim out.size <= max(old out.size, limit)
   claim if is_one_line(old out) { is_one_line(out) }
+  claim (old out).bytes.is_prefix_of(out)
 
   if out.size + "[]".size + element.id.size > limit { return false }
 
@@ -99,6 +138,7 @@ fn add_element(edit out: Text, element: Element, limit: Int) -> Bool {
 
 fn add_field(edit out: Text, field: Field) {
   claim if is_one_line(old out) { is_one_line(out) }
+  claim (old out).bytes.is_prefix_of(out)
 
   out.add(" {field.name}=\"")
   escape.add_value(edit out, field.value)

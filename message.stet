@@ -55,6 +55,8 @@ pub data Inferred {
 pub const marks_id = "inferred@32473"
 pub const marks_field = "parts"
 
+pub fn Inferred.is_any(self) -> Bool { self != Inferred {} }
+
 // Lists the marks that are set, with commas between them.
 pub fn Inferred.names(self) -> Text {
   claim is_printable(result)
@@ -84,8 +86,7 @@ pub fn Element.marks(self) -> Inferred? {
     layout: names.has("layout"),
   }
 
-  is_exact =
-    field.name == marks_field and not field.value.is_empty() and field.value == marks.names().bytes
+  is_exact = field.name == marks_field and marks.is_any() and field.value == marks.names().bytes
   if is_exact { marks } else { none }
 }
 

@@ -25,6 +25,9 @@ const terminators = ascii_set("\n\r\0")
 // be recognized is kept as text. The result points into `packet`.
 export fn parse(packet: [u8], arrival_micros: Int, offset_minutes: Int) -> Message fails Problem {
   claim terminates
+  claim if 0 <= arrival_micros < 253_402_300_800_000_000 and -1440 < offset_minutes < 1440 {
+    fails == packet.all(byte => byte is '\n' | '\r' | 0)
+  }
 
   // These are tested here, since a value that broke a parameter's type would stop the C program.
   time = UnixMicros.of(arrival_micros) else fail :bad_arrival_time
@@ -60,6 +63,12 @@ export fn rewrite(
   }
 
   claim if succeeds { is_utf8(buffer[..result.size]) }
+
+  // So the claims on `line.within` hold of what C is given.
+  claim if parse(packet, arrival_micros, offset_minutes) returns parsed
+      and line.within(parsed, buffer.size) returns expected {
+    succeeds and buffer[..result.size] == expected.text.bytes and result.loss == expected.loss
+  }
 
   entry = parse(packet, arrival_micros, offset_minutes)
   fitted = line.within(entry, buffer.size) catch e { fail Problem.no_room(e.needed) }
