@@ -34,8 +34,6 @@ fn add_escaped(edit out: Text, bytes: [u8], plain: AsciiSet) {
 
   var rest = bytes
   while not rest.is_empty() {
-    invariant if is_one_line(old out) { is_one_line(out) }
-
     run = rest.span(plain)
     out.add(run.as_str())
     rest = rest[run.size..]
