@@ -12,6 +12,7 @@ pub data Line { text: Text, loss: Loss }
 // The header and the marks alone take `needed` bytes.
 pub data NoRoom { needed: Size }
 
+// Shortens the free text first, and drops fields only if the line is too long without it.
 pub fn within(entry: Message, limit: Size) -> Line fails NoRoom {
   spec whole = whole_line(entry)
   spec head = head_of(entry)

@@ -65,9 +65,14 @@ export fn rewrite(
   claim if succeeds { is_utf8(buffer[..result.size]) }
 
   // So the claims on `line.within` hold of what C is given.
+  claim if succeeds {
+    expected = line.within(parse(packet, arrival_micros, offset_minutes), buffer.size)
+    buffer[..result.size] == expected.text.bytes and result.loss == expected.loss
+  }
+
   claim if parse(packet, arrival_micros, offset_minutes) returns parsed
-      and line.within(parsed, buffer.size) returns expected {
-    succeeds and buffer[..result.size] == expected.text.bytes and result.loss == expected.loss
+      and line.within(parsed, buffer.size) returns _ {
+    succeeds
   }
 
   entry = parse(packet, arrival_micros, offset_minutes)
