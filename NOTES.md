@@ -13,3 +13,21 @@
 5. A missing year is the one that puts the message nearest its arrival, even across New Year's Eve.
 6. A guess never passes for something that the sender said.
 7. No message, however broken, crashes or hangs the collector.
+
+## Other rules
+- Line feeds, carriage returns and zero bytes at the end of a message are framing, and are dropped. A message with nothing else is empty.
+- A priority is 1 to 3 digits, up to 191. Any other stays in the text.
+- A message is RFC 5424 if it begins with a priority, `1 `, and a valid time or `-`. A time of `-` stays `-`.
+- A traditional time is `Oct 11 22:14:15`, `Oct 11 2003 22:14:15` or RFC 3339. The first two may have a fraction and a final colon, and the month may be in either case.
+- A time that doesn't exist, such as February 30 or a leap second, counts as no time.
+- February 29 with no year goes to the nearest leap year, even if that's years ahead.
+- A time keeps its sender's offset. Its fraction is cut to microseconds, and written with 0, 3 or 6 digits.
+- After a traditional time, `name:` and a space, or `name[id]:`, is the program. One word before that is the host, so "Starting backup: done" from a sender that gives neither is read as both, with no mark.
+- Only RFC 5424 messages have structured fields. Brackets in any other are text.
+- A name that's too long for RFC 5424 isn't shortened. The text begins there instead.
+- Repeated elements and fields are kept, in order. In a value, a bare `]` or a stray `\` is accepted, and escaped when it's written.
+- A byte order mark before the text is kept while any text is, and is never added.
+- A `#` isn't escaped, so a sender's own `#012` looks like a line feed, and is kept whole like one.
+- A character is a Unicode code point, so a cut may fall between a letter and its combining accent.
+- A line doesn't say that it was shortened. Only the caller is told.
+- A first element that's exactly the marks of an earlier relay is read as marks.
