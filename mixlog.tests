@@ -77,6 +77,15 @@ test "the examples in RFC 5424 pass through unchanged" {
   expect relayed(packet, packet.size) == (packet, :nothing)
 }
 
+test "a message with the longest of every name passes through unchanged" {
+  names = [255, 48, 128, 32].map(size => "x".repeat(size)).join(" ")
+  header = "<191>1 2003-08-24T05:14:15.000003-07:00 {names}"
+  packet = "{header} [{"e".repeat(32)} {"f".repeat(32)}=\"v\"] hi"
+  expect relayed(packet, packet.size) == (packet, :nothing)
+  expect relayed(packet, 508) == ("{header} -", :fields)
+  expect relayed(packet, 507) fails :no_room(508)
+}
+
 fn within(limit: Size) -> (Text, Loss) {
   relayed(`<0>1 - h p - - [a x="1" y="\"é"][b] é` + "\n!", limit)
 }

@@ -56,6 +56,45 @@ test "the text begins at a name that's too long" {
   expect found.text == "{longest}p - - - hi".bytes and found.inferred.layout
 }
 
+fn header_of(found: Message) -> List<Text> {
+  [found.host, found.program, found.process_id, found.message_id]
+}
+
+// The sizes in these tests are from section 6 of RFC 5424, and not from the code's constants.
+test "each part of the header may be as long as RFC 5424 allows, and no longer" {
+  (place, max_size) = each((0, 255), (1, 48), (2, 128), (3, 32))
+  var words: List<Text> = ["h", "p", "1", "m"]
+  words[place] = "x".repeat(max_size)
+  longest = parsed("1 - {words.join(" ")} - hi")
+  expect header_of(longest) == words
+  expect longest.text == "hi".bytes and longest.inferred == message.Inferred {}
+
+  words[place].push('x')
+  too_long = parsed("1 - {words.join(" ")} - hi")
+  expect header_of(too_long)[..place] == words[..place]
+  expect header_of(too_long)[place..].all(word => word.is_empty())
+  expect too_long.text == "{words[place..].join(" ")} - hi".bytes
+  expect too_long.inferred == message.Inferred { layout: true }
+}
+
+test "an element's or a field's name may have 32 bytes, and no more" {
+  longest = "n".repeat(32)
+  found = parsed("1 - h p - - [{longest} {longest}=\"v\"] hi")
+  expect fields_of(found) == ["{longest}.{longest}=v"]
+  expect found.text == "hi".bytes and found.inferred == message.Inferred {}
+
+  tail = each("[{longest}n k=\"v\"] hi", "[a {longest}n=\"v\"] hi")
+  too_long = parsed("1 - h p - - {tail}")
+  expect too_long.elements.is_empty() and too_long.text == tail.bytes
+  expect too_long.inferred == message.Inferred { layout: true }
+}
+
+test "a name can't be empty" {
+  (start, tail) = each(("1 - h ", " 1 m - hi"), ("1 - h p 1 m ", `[a ="v"] hi`))
+  found = parsed("{start}{tail}")
+  expect found.text == tail.bytes and found.inferred == message.Inferred { layout: true }
+}
+
 test "a name can't hold a line break" {
   found = parsed("1 - a\nb p - - - hi")
   expect found.host == "" and found.text == "a\nb p - - - hi".bytes and found.inferred.layout
