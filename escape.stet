@@ -3,6 +3,9 @@
 // An escape is "#012", with a byte in octal as rsyslog writes it, or "#u2028", with a character in
 // hex. Neither needs escaping itself, so a line that passes through again doesn't change.
 
+part proofs/escape
+
+import ./format { escaped, first_escaped, first_size }
 import ./rules { can_cut, escape_length, is_one_line }
 
 const plain_in_text = ascii_set_where(c => ' ' <= c <= '~')
@@ -11,7 +14,7 @@ const plain_in_value = plain_in_text.without(`"\]`)
 // Appends free text.
 pub fn add_text(edit out: Text, bytes: [u8]) {
   claim if is_one_line(old out) { is_one_line(out) }
-  claim (old out).bytes.is_prefix_of(out)
+  claim out.bytes == (old out).bytes + escaped(bytes, :text)
 
   add_escaped(edit out, bytes, plain_in_text)
 }
@@ -19,22 +22,27 @@ pub fn add_text(edit out: Text, bytes: [u8]) {
 // Appends what goes between a structured field's quotes.
 pub fn add_value(edit out: Text, bytes: [u8]) {
   claim if is_one_line(old out) { is_one_line(out) }
-  claim (old out).bytes.is_prefix_of(out)
+  claim out.bytes == (old out).bytes + escaped(bytes, :value)
 
   add_escaped(edit out, bytes, plain_in_value)
 }
 
 fn add_escaped(edit out: Text, bytes: [u8], plain: AsciiSet) {
+  spec place = if plain.has('"') { format.Place.text } else { format.Place.value }
   proved require every byte: u8 {
-    if plain.has(byte) { ' ' <= byte <= '~' }
+    plain.has(byte) == (' ' <= byte <= '~' and (plain.has('"') or byte is not '"' | '\\' | ']'))
   }
 
   claim if is_one_line(old out) { is_one_line(out) }
-  claim (old out).bytes.is_prefix_of(out)
+  claim out.bytes == (old out).bytes + escaped(bytes, place)
 
   var rest = bytes
   while not rest.is_empty() {
+    invariant out.bytes + escaped(rest, place) == (old out).bytes + escaped(bytes, place)
+    invariant if is_one_line(old out) { is_one_line(out) }
+
     run = rest.span(plain)
+    proof plain_run(rest, run.size, place)
     out.add(run.as_str())
     rest = rest[run.size..]
     if not rest.is_empty() { rest = rest[add_special(edit out, rest)..] }
@@ -45,7 +53,10 @@ fn add_escaped(edit out: Text, bytes: [u8], plain: AsciiSet) {
 fn add_special(edit out: Text, bytes: [u8]) -> Size {
   require not bytes.is_empty()
   claim if is_one_line(old out) { is_one_line(out) }
-  claim (old out).bytes.is_prefix_of(out)
+  claim result == first_size(bytes)
+  claim if not is_plain(bytes[0], :value) {
+    out.bytes == (old out).bytes + first_escaped(bytes, :value)
+  }
 
   byte = bytes[0]
   if byte is '"' | '\\' | ']' {
