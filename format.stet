@@ -1,6 +1,77 @@
 // How a message is spelled as a line, from RFC 5424 and README.md, for claims to judge the code by.
 // It calls none of the code that writes lines, and none of it is built.
 
+import ./message { Message, Inferred }
+import ./stamp { Stamp }
+
+// The header and the marks, which every line begins with.
+pub spec fn head(entry: Message) -> [u8] { header(entry) + marks(entry.inferred) }
+
+pub spec fn header(entry: Message) -> [u8] {
+  opaque
+  "<"
+    + decimal(entry.facility * 8 + entry.severity)
+    + ">1 "
+    + (if entry.time is some(stamp) { timestamp(stamp) } else { "-" })
+    + word(entry.host)
+    + word(entry.program)
+    + word(entry.process_id)
+    + word(entry.message_id)
+    + " "
+}
+
+pub spec fn word(name: [u8]) -> [u8] {
+  " " + if name.size == 0 { "-" } else { name }
+}
+
+pub spec fn timestamp(stamp: Stamp) -> [u8] {
+  opaque
+  date = zero_padded(stamp.date.year, 4) + "-" + two(stamp.date.month) + "-" + two(stamp.date.day)
+  clock = two(stamp.wall.hour) + ":" + two(stamp.wall.minute) + ":" + two(stamp.wall.second)
+  date + "T" + clock + fraction(stamp.wall.microsecond) + zone(stamp.offset)
+}
+
+spec fn fraction(micros: Int) -> [u8] {
+  if micros == 0 { return [] }
+  "." + if micros % 1000 == 0 { zero_padded(micros / 1000, 3) } else { zero_padded(micros, 6) }
+}
+
+spec fn zone(offset: Int) -> [u8] {
+  if offset == 0 { return "Z" }
+  (if offset > 0 { "+" } else { "-" }) + two(offset.abs() / 60) + ":" + two(offset.abs() % 60)
+}
+
+spec fn two(number: Int) -> [u8] { zero_padded(number, 2) }
+
+pub spec fn has_marks(inferred: Inferred) -> Bool {
+  inferred.priority
+    or inferred.time
+    or inferred.year
+    or inferred.offset
+    or inferred.host
+    or inferred.layout
+}
+
+pub spec fn marks(inferred: Inferred) -> [u8] {
+  if not has_marks(inferred) { return [] }
+  `[inferred@32473 parts="` + mark_names(inferred) + `"]`
+}
+
+pub spec fn mark_names(inferred: Inferred) -> [u8] {
+  opaque
+  names = mark(inferred.priority, "priority")
+    + mark(inferred.time, "time")
+    + mark(inferred.year, "year")
+    + mark(inferred.offset, "offset")
+    + mark(inferred.host, "host")
+    + mark(inferred.layout, "layout")
+  names.strip_prefix(",") else []
+}
+
+spec fn mark(is_set: Bool, name: [u8]) -> [u8] {
+  if is_set { "," + name } else { [] }
+}
+
 // Where some bytes are written: in the free text, or between a field's quotes.
 pub type Place = text | value
 

@@ -1,6 +1,7 @@
 // Writes a message as one line of RFC 5424, within a size limit.
 
 import ./escape
+import ./format
 import ./message { Message, Element, Field }
 import ./rules { can_cut, is_one_line, is_printable }
 
@@ -15,10 +16,10 @@ pub data NoRoom { needed: Size }
 // Shortens the free text first, and drops fields only if the line is too long without it.
 pub fn within(entry: Message, limit: Size) -> Line fails NoRoom {
   spec whole = whole_line(entry)
-  spec head = head_of(entry)
-  claim fails == (limit < head.size + Int(not entry.inferred.is_any()))
+  spec head = format.head(entry)
+  claim fails == (limit < head.size + Int(not format.has_marks(entry.inferred)))
   claim if succeeds { result.text.size <= limit and is_one_line(result.text) }
-  claim if succeeds { head.bytes.is_prefix_of(result.text) }
+  claim if succeeds { head.is_prefix_of(result.text) }
 
   // Nothing goes unless it has to, and the text goes first.
   claim if succeeds { (result.loss is :nothing) == (whole.text.size <= limit) }
@@ -91,6 +92,7 @@ fn structure(entry: Message, limit: Int) -> Text {
 // Returns the header and the marks, which no line is without.
 fn head_of(entry: Message) -> Text {
   claim is_printable(result)
+  claim result.bytes == format.head(entry)
 
   var out = "<{entry.facility * 8 + entry.severity}>1 "
   if entry.time is some(stamp) { stamp.add_to(edit out) } else { out.push('-') }
@@ -108,6 +110,7 @@ fn head_of(entry: Message) -> Text {
 
 fn add_word(edit out: Text, word: Str) {
   claim if is_printable(old out) and is_printable(word) { is_printable(out) }
+  claim out.bytes == (old out).bytes + format.word(word)
 
   out.push(' ')
   out.add(if word.is_empty() { "-" } else { word })

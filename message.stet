@@ -1,5 +1,6 @@
 // A message's parts, whichever style it came in.
 
+import ./format
 import ./rules { is_printable }
 import ./stamp { Stamp }
 
@@ -55,11 +56,16 @@ pub data Inferred {
 pub const marks_id = "inferred@32473"
 pub const marks_field = "parts"
 
-pub fn Inferred.is_any(self) -> Bool { self != Inferred {} }
+pub fn Inferred.is_any(self) -> Bool {
+  claim result == format.has_marks(self)
+
+  self != Inferred {}
+}
 
 // Lists the marks that are set, with commas between them.
 pub fn Inferred.names(self) -> Text {
   claim is_printable(result)
+  claim result.bytes == format.mark_names(self)
 
   var out = ""
   add_name(edit out, "priority", @priority)

@@ -120,3 +120,29 @@ test "there's no line if the header and its marks don't fit" {
 test "a second relay with a lower limit can't drop the first one's marks" {
   expect relayed(rewritten("<0>hi"), 62) fails :no_room(63)
 }
+
+test "every set of marks is read back, and outlasts the text and the fields" {
+  marks = Inferred {
+    priority: each(false, true),
+    time: each(false, true),
+    year: each(false, true),
+    offset: each(false, true),
+    host: each(false, true),
+    layout: each(false, true),
+  }
+
+  var names = List<Text>()
+  if marks.priority { names.push("priority") }
+  if marks.time { names.push("time") }
+  if marks.year { names.push("year") }
+  if marks.offset { names.push("offset") }
+  if marks.host { names.push("host") }
+  if marks.layout { names.push("layout") }
+  if names.is_empty() { return }
+
+  head = "<0>1 - h p - - [inferred@32473 parts=\"{names.join(",")}\"]"
+  packet = head + `[a x="1"] hi`
+  expect parse(packet, now, 0).inferred == marks
+  expect relayed(packet, packet.size) == (packet, :nothing)
+  expect relayed(packet, head.size) == (head, :fields)
+}

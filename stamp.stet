@@ -2,6 +2,7 @@
 
 import time
 import ./calendar
+import ./format
 import ./rules { is_printable }
 
 // Minutes east of UTC. RFC 5424 can write up to 23:59 either way.
@@ -80,6 +81,7 @@ fn read_offset(zone: [u8]) -> Offset? {
 // Appends the time as RFC 5424 has it, with a fraction of 0, 3 or 6 digits.
 pub fn Stamp.add_to(self, edit out: Text) {
   claim if is_printable(old out) { is_printable(out) }
+  claim out.bytes == (old out).bytes + format.timestamp(self)
 
   out.add("{@date.year.zero_pad(4)}-{@date.month.zero_pad(2)}-{@date.day.zero_pad(2)}")
   out.add("T{@wall.hour.zero_pad(2)}:{@wall.minute.zero_pad(2)}:{@wall.second.zero_pad(2)}")
