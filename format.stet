@@ -1,8 +1,42 @@
 // How a message is spelled as a line, from RFC 5424 and README.md, for claims to judge the code by.
 // It calls none of the code that writes lines, and none of it is built.
 
-import ./message { Message, Inferred }
+import ./message { Message, Element, Field, Inferred }
 import ./stamp { Stamp }
+
+// The line that has all of the message.
+pub spec fn whole(entry: Message) -> [u8] {
+  if entry.text.size == 0 { return without_text(entry) }
+  before_text(entry) + escaped(entry.text, :text)
+}
+
+// All that comes before the first character of the text.
+pub spec fn before_text(entry: Message) -> [u8] {
+  without_text(entry) + if entry.has_bom { " \u{feff}" } else { " " }
+}
+
+pub spec fn without_text(entry: Message) -> [u8] { with_data(entry, elements(entry.elements)) }
+
+// A line with these elements after its marks. If it has neither, a dash stands for them.
+pub spec fn with_data(entry: Message, spelled: [u8]) -> [u8] {
+  head(entry) + if spelled.size == 0 and not has_marks(entry.inferred) { "-" } else { spelled }
+}
+
+pub spec fn elements(groups: [Element]) -> [u8] {
+  last = groups.last() else return []
+  elements(groups[..groups.size - 1]) + element(last.id, last.fields)
+}
+
+pub spec fn element(id: [u8], pairs: [Field]) -> [u8] { "[" + id + fields(pairs) + "]" }
+
+pub spec fn fields(pairs: [Field]) -> [u8] {
+  last = pairs.last() else return []
+  fields(pairs[..pairs.size - 1]) + field(last)
+}
+
+pub spec fn field(pair: Field) -> [u8] {
+  " " + pair.name + `="` + escaped(pair.value, :value) + `"`
+}
 
 // The header and the marks, which every line begins with.
 pub spec fn head(entry: Message) -> [u8] { header(entry) + marks(entry.inferred) }

@@ -15,22 +15,23 @@ pub data NoRoom { needed: Size }
 
 // Shortens the free text first, and drops fields only if the line is too long without it.
 pub fn within(entry: Message, limit: Size) -> Line fails NoRoom {
-  spec whole = whole_line(entry)
-  spec head = format.head(entry)
-  claim fails == (limit < head.size + Int(not format.has_marks(entry.inferred)))
+  spec whole = format.whole(entry)
+  spec without_text = format.without_text(entry)
+  claim fails == (limit < format.with_data(entry, []).size)
+  claim if fails NoRoom(problem) { problem.needed == format.with_data(entry, []).size }
   claim if succeeds { result.text.size <= limit and is_one_line(result.text) }
-  claim if succeeds { head.is_prefix_of(result.text) }
+  claim if succeeds { format.head(entry).is_prefix_of(result.text) }
 
   // Nothing goes unless it has to, and the text goes first.
-  claim if succeeds { (result.loss is :nothing) == (whole.text.size <= limit) }
-  claim if succeeds { (result.loss is :fields) == (whole.structure_end > limit) }
-  claim if succeeds and result.loss is :nothing { result.text == whole.text }
+  claim if succeeds { (result.loss is :nothing) == (whole.size <= limit) }
+  claim if succeeds { (result.loss is :fields) == (without_text.size > limit) }
+  claim if succeeds and result.loss is :nothing { result.text.bytes == whole }
   claim if succeeds and result.loss is :text {
-    whole.structure_end <= result.text.size
-      and result.text.bytes.is_prefix_of(whole.text)
-      and can_cut(whole.text, result.text.size)
-      and every end in max(result.text.size, whole.text_start) + 1..=limit {
-        not can_cut(whole.text, end)
+    (result.text.bytes == without_text or result.text.size > format.before_text(entry).size)
+      and result.text.bytes.is_prefix_of(whole)
+      and can_cut(whole, result.text.size)
+      and every end in max(result.text.size, format.before_text(entry).size) + 1..=limit {
+        not can_cut(whole, end)
       }
   }
 
@@ -56,7 +57,9 @@ data WholeLine { text: Text, structure_end: Size, text_start: Size }
 fn whole_line(entry: Message) -> WholeLine {
   claim is_one_line(result.text)
   claim result.structure_end <= result.text_start <= result.text.size
-  claim result.text.bytes[..result.structure_end] == structure(entry, Int.max_value()).bytes
+  claim result.text.bytes == format.whole(entry)
+  claim result.structure_end == format.without_text(entry).size
+  claim if not entry.text.is_empty() { result.text_start == format.before_text(entry).size }
   claim can_cut(result.text, result.structure_end)
 
   var text = structure(entry, Int.max_value())
@@ -74,14 +77,17 @@ fn whole_line(entry: Message) -> WholeLine {
 
 // Returns the header and the marks whatever their size, and then the fields that fit.
 fn structure(entry: Message, limit: Int) -> Text {
-  spec least = head_of(entry).size + Int(not entry.inferred.is_any())
+  spec least = format.with_data(entry, []).size
   claim is_one_line(result)
-  claim head_of(entry).bytes.is_prefix_of(result)
+  claim format.head(entry).is_prefix_of(result)
   claim least <= result.size <= max(least, limit)
+  claim if limit == Int.max_value() { result.bytes == format.without_text(entry) }
 
   var out = head_of(entry)
   head_size = out.size
-  for element in entry.elements {
+  for count, element in entry.elements {
+    invariant out.bytes == format.head(entry) + format.elements(entry.elements[..count])
+
     if not add_element(edit out, element, limit) { break }
   }
 
@@ -122,11 +128,19 @@ fn add_element(edit out: Text, element: Element, limit: Int) -> Bool {
   claim out.size <= max(old out.size, limit)
   claim if is_one_line(old out) { is_one_line(out) }
   claim (old out).bytes.is_prefix_of(out)
+  claim if result {
+    out.bytes == (old out).bytes + format.element(element.id, element.fields)
+  }
+
+  claim if limit == Int.max_value() { result }
 
   if out.size + "[]".size + element.id.size > limit { return false }
 
   out.add("[{element.id}")
-  for field in element.fields {
+  for count, field in element.fields {
+    invariant out.bytes
+      == (old out).bytes + "[" + element.id + format.fields(element.fields[..count])
+
     before = out.size
     add_field(edit out, field)
     if out.size + "]".size > limit {
@@ -142,7 +156,7 @@ fn add_element(edit out: Text, element: Element, limit: Int) -> Bool {
 
 fn add_field(edit out: Text, field: Field) {
   claim if is_one_line(old out) { is_one_line(out) }
-  claim (old out).bytes.is_prefix_of(out)
+  claim out.bytes == (old out).bytes + format.field(field)
 
   out.add(" {field.name}=\"")
   escape.add_value(edit out, field.value)
