@@ -17,6 +17,20 @@ pub spec fn before_text(entry: Message) -> [u8] {
 
 pub spec fn without_text(entry: Message) -> [u8] { with_data(entry, elements(entry.elements)) }
 
+// The line with no text that has the first `count` elements, and the first `pieces` of the next. An
+// element's pieces are its name, and then each of its fields, whole.
+pub spec fn with_first(entry: Message, count: Int, pieces: Int) -> [u8] {
+  require 0 <= count < entry.elements.size, 0 <= pieces <= entry.elements[count].fields.size + 1
+
+  with_data(entry, elements(entry.elements[..count]) + start_of(entry.elements[count], pieces))
+}
+
+pub spec fn start_of(group: Element, pieces: Int) -> [u8] {
+  require 0 <= pieces <= group.fields.size + 1
+
+  if pieces == 0 { [] } else { element(group.id, group.fields[..pieces - 1]) }
+}
+
 // A line with these elements after its marks. If it has neither, a dash stands for them.
 pub spec fn with_data(entry: Message, spelled: [u8]) -> [u8] {
   head(entry) + if spelled.size == 0 and not has_marks(entry.inferred) { "-" } else { spelled }

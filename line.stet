@@ -35,6 +35,8 @@ pub fn within(entry: Message, limit: Size) -> Line fails NoRoom {
       }
   }
 
+  claim if succeeds and result.loss is :fields { keeps_first_fields(result.text, entry, limit) }
+
   var draft = whole_line(entry)
   if draft.text.size <= limit { return Line { text: draft.text, loss: :nothing } }
 
@@ -49,6 +51,16 @@ pub fn within(entry: Message, limit: Size) -> Line fails NoRoom {
   text = structure(entry, limit)
   if text.size > limit { fail NoRoom { needed: text.size } }
   Line { text, loss: :fields }
+}
+
+// Whether the line has no text, and has whole fields in order, up to the first that wouldn't fit.
+spec fn keeps_first_fields(line: [u8], entry: Message, limit: Int) -> Bool {
+  any count, element in entry.elements {
+    any pieces in 0..=element.fields.size {
+      line == format.with_first(entry, count, pieces)
+        and format.with_first(entry, count, pieces + 1).size > limit
+    }
+  }
 }
 
 // Between the structure and the free text there's a space, and perhaps a byte order mark.
@@ -82,6 +94,7 @@ fn structure(entry: Message, limit: Int) -> Text {
   claim format.head(entry).is_prefix_of(result)
   claim least <= result.size <= max(least, limit)
   claim if limit == Int.max_value() { result.bytes == format.without_text(entry) }
+  claim result.bytes == format.without_text(entry) or keeps_first_fields(result, entry, limit)
 
   var out = head_of(entry)
   head_size = out.size
@@ -133,6 +146,10 @@ fn add_element(edit out: Text, element: Element, limit: Int) -> Bool {
   }
 
   claim if limit == Int.max_value() { result }
+  claim result or any pieces in 0..=element.fields.size {
+    out.bytes == (old out).bytes + format.start_of(element, pieces)
+      and old out.size + format.start_of(element, pieces + 1).size > limit
+  }
 
   if out.size + "[]".size + element.id.size > limit { return false }
 
@@ -144,8 +161,10 @@ fn add_element(edit out: Text, element: Element, limit: Int) -> Bool {
     before = out.size
     add_field(edit out, field)
     if out.size + "]".size > limit {
+      prove old out.size + format.start_of(element, count + 2).size > limit
       out.truncate(before)
       out.push(']')
+      prove out.bytes == (old out).bytes + format.start_of(element, count + 1)
       return false
     }
   }
