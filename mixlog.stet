@@ -7,6 +7,7 @@ import ./line { Loss }
 import ./message { Message, Priority }
 import ./modern
 import ./rules { is_one_line }
+import ./said
 import ./stamp { Offset }
 import ./traditional
 
@@ -29,6 +30,9 @@ export fn parse(packet: [u8], arrival_micros: Int, offset_minutes: Int) -> Messa
     fails == packet.all(byte => byte is '\n' | '\r' | 0)
   }
 
+  // A guess never passes for something that the sender said.
+  claim if succeeds { has_honest_priority(result, said.body(packet)) }
+
   // These are tested here, since a value that broke a parameter's type would stop the C program.
   time = UnixMicros.of(arrival_micros) else fail :bad_arrival_time
   offset = Offset.of(offset_minutes) else fail :bad_offset
@@ -44,6 +48,15 @@ export fn parse(packet: [u8], arrival_micros: Int, offset_minutes: Int) -> Messa
   var found = parse_older(default_priority, bytes, arrival)
   found.inferred.priority = true
   found
+}
+
+// Whether the priority is the sender's, or there was none and it's marked.
+spec fn has_honest_priority(found: Message, body: [u8]) -> Bool {
+  priority = found.facility * 8 + found.severity
+  match said.priority(body) {
+    some((given, _)) => priority == given
+    none => priority == 13 and found.inferred.priority
+  }
 }
 
 pub data Written { size: Size, loss: Loss }
@@ -82,6 +95,8 @@ export fn rewrite(
 }
 
 fn read_priority(bytes: [u8]) -> (Priority, [u8])? {
+  claim result == said.priority(bytes)
+
   inside = try bytes.strip_prefix("<")
   size = inside.skip(0, stamp.digits)
   if size > 3 { return none }
