@@ -4,6 +4,7 @@ part proofs/arrival
 
 import time
 import ./calendar { exists, instant }
+import ./said
 import ./stamp { Stamp, WallTime, Offset, micros_per_day, micros_per_minute }
 
 // Microseconds since the start of 1970 in UTC, up to the end of the year 9999.
@@ -92,7 +93,20 @@ fn Arrival.in_year(self, sent: Yearless, year: Int) -> Stamp? {
 
 fn Arrival.distance(self, stamp: Stamp) -> Int { (stamp.unix_micros() - @time).abs() }
 
-spec fn completes(stamp: Stamp, sent: Yearless, offset: Offset) -> Bool {
+// Whether the stamp has each part that the sender gave, the collector's offset if it gave none, and
+// the nearest of all years if it gave none.
+pub spec fn Arrival.fills_in(self, given: said.Time, stamp: Stamp) -> Bool {
+  opaque
+  sent = Yearless { month: given.month, day: given.day, wall: given.wall }
+  completes(stamp, sent, given.offset else @offset) and match given.year {
+    some(year) => stamp.date.year == year
+    none => every other in 0..10_000 {
+      if exists(other, sent.month, sent.day) { is_preferred(self, sent, stamp.date.year, other) }
+    }
+  }
+}
+
+spec fn completes(stamp: Stamp, sent: Yearless, offset: Int) -> Bool {
   stamp.date.month == sent.month
     and stamp.date.day == sent.day
     and stamp.wall == sent.wall

@@ -32,6 +32,12 @@ export fn parse(packet: [u8], arrival_micros: Int, offset_minutes: Int) -> Messa
 
   // A guess never passes for something that the sender said.
   claim if succeeds { has_honest_priority(result, said.body(packet)) }
+  claim if succeeds {
+    has_honest_time(result, said.body(packet), Arrival {
+      time: arrival_micros,
+      offset: offset_minutes,
+    })
+  }
 
   // These are tested here, since a value that broke a parameter's type would stop the C program.
   time = UnixMicros.of(arrival_micros) else fail :bad_arrival_time
@@ -57,6 +63,19 @@ spec fn has_honest_priority(found: Message, body: [u8]) -> Bool {
     some((given, _)) => priority == given
     none => priority == 13 and found.inferred.priority
   }
+}
+
+// Whether the time has all that the sender gave, and each part that's filled in is marked.
+spec fn has_honest_time(found: Message, body: [u8], arrival: Arrival) -> Bool {
+  given = said.time_of(body) else {
+    if said.is_rfc5424(body) { return found.time is none }
+    return found.inferred.time and found.time is some(stamp) and stamp.unix_micros() == arrival.time
+  }
+
+  found.time is some(stamp)
+    and arrival.fills_in(given, stamp)
+    and (given.year is not none or found.inferred.year)
+    and (given.offset is not none or found.inferred.offset)
 }
 
 pub data Written { size: Size, loss: Loss }

@@ -1,6 +1,11 @@
 // What a packet says, by the rules in NOTES.md, for claims to judge the readers by. It guesses
 // nothing, calls none of the code that reads messages, and none of it is built.
 
+import time
+import ./calendar
+import ./stamp { Stamp, WallTime }
+
+const decimal_digits = ascii_set("0123456789")
 const framing = ascii_set("\r\n\0")
 
 pub spec fn body(packet: [u8]) -> [u8] { packet.trim_end_chars(framing) }
@@ -10,6 +15,112 @@ pub spec fn priority(bytes: [u8]) -> (Int, [u8])? {
   (digits, rest) = (try bytes.strip_prefix("<")).cut('>')
   value = try number(digits, 191)
   if digits.size <= 3 { (value, try rest) } else { none }
+}
+
+pub spec fn after_priority(bytes: [u8]) -> [u8] {
+  if priority(bytes) is some((_, rest)) { rest } else { bytes }
+}
+
+// The parts of a time that the sender gave.
+pub spec data Time { year: Int?, month: time.Month, day: time.Day, wall: WallTime, offset: Int? }
+
+// What a sender gives if it leaves out no part of the stamp.
+pub spec fn in_full(stamp: Stamp) -> Time {
+  Time {
+    year: stamp.date.year,
+    month: stamp.date.month,
+    day: stamp.date.day,
+    wall: stamp.wall,
+    offset: stamp.offset,
+  }
+}
+
+// Returns the time of a message in either style, if it has one that exists.
+pub spec fn time_of(bytes: [u8]) -> Time? {
+  if is_rfc5424(bytes) { return rfc3339(try modern_time(after_priority(bytes))) }
+  (try traditional_time(after_priority(bytes).trim_start_chars(" "))).0
+}
+
+pub spec fn is_rfc5424(bytes: [u8]) -> Bool {
+  priority(bytes) is some((_, rest)) and modern_time(rest) is not none
+}
+
+// Returns the word after the version, if it's a time or a dash.
+pub spec fn modern_time(bytes: [u8]) -> [u8]? {
+  (word, _) = (try bytes.strip_prefix("1 ")).cut(' ')
+  if word == "-" or rfc3339(word) is not none { word } else { none }
+}
+
+pub spec fn rfc3339(word: [u8]) -> Time? {
+  opaque
+  if word.get(10) is not some('T' | 't') { return none }
+  date = try time.Date.parse(word[..10])
+  (wall, rest) = try clock(word[11..])
+  Time { year: date.year, month: date.month, day: date.day, wall, offset: try zone(rest) }
+}
+
+// Returns the time that the bytes begin with, and what follows it.
+pub spec fn traditional_time(bytes: [u8]) -> (Time, [u8])? {
+  opaque
+  (first, after_first) = first_word(bytes)
+  if rfc3339(first) is some(exact) { return (exact, after_first) }
+
+  (second, after_second) = first_word(after_first)
+  (third, after_third) = first_word(after_second)
+  month = try month_named(first)
+  day = try number(second, 31)
+  year = if third.size == 4 { third.parse_digits(10) } else { none }
+
+  // The year 2000 has every day that any year has.
+  if second.size > 2 or not calendar.exists(year else 2000, month, day) { return none }
+
+  (wall, after_clock) = try clock(if year is none { after_second } else { after_third })
+  rest = after_clock.strip_prefix(":") else after_clock
+  if rest is not [] | [' ', ..] { return none }
+  (Time { year, month, day, wall, offset: none }, rest)
+}
+
+pub spec fn first_word(bytes: [u8]) -> ([u8], [u8]) {
+  end = bytes.find_or_end(' ')
+  (bytes[..end], bytes[end..].trim_start_chars(" "))
+}
+
+pub spec fn month_named(word: [u8]) -> time.Month? {
+  opaque
+  names: [Str; 12] = [
+    "jan", "feb", "mar", "apr", "may", "jun", "jul", "aug", "sep", "oct", "nov", "dec",
+  ]
+  1 + try names.find_where(name => word.equals_no_case_ascii(name))
+}
+
+// Returns the time of day that the bytes begin with, and what follows it.
+pub spec fn clock(bytes: [u8]) -> (WallTime, [u8])? {
+  opaque
+  if bytes is not [_, _, ':', _, _, ':', _, _, ..] { return none }
+  (microsecond, rest) = try fraction(bytes[8..])
+  hour = try number(bytes[..2], 23)
+  minute = try number(bytes[3..5], 59)
+  second = try number(bytes[6..8], 59)
+  (WallTime { hour, minute, second, microsecond }, rest)
+}
+
+pub spec fn fraction(bytes: [u8]) -> (Int, [u8])? {
+  opaque
+
+  claim if result is some((micros, _)) { 0 <= micros <= 999_999 }
+
+  rest = bytes.strip_prefix(".") else return (0, bytes)
+  digits = rest.span(decimal_digits)
+  if digits.size == 0 { return none }
+  (value_of_digits((digits + "00000")[..6], 10), rest[digits.size..])
+}
+
+pub spec fn zone(bytes: [u8]) -> Int? {
+  opaque
+  if bytes is ['Z' | 'z'] { return 0 }
+  if bytes is not ['+' | '-', _, _, ':', _, _] { return none }
+  minutes = 60 * (try number(bytes[1..3], 23)) + try number(bytes[4..], 59)
+  if bytes[0] == '+' { minutes } else { -minutes }
 }
 
 spec fn number(digits: [u8], most: Int) -> Int? {

@@ -4,6 +4,7 @@ import time
 import ./calendar
 import ./format
 import ./rules { is_printable }
+import ./said
 
 // Minutes east of UTC. RFC 5424 can write up to 23:59 either way.
 pub type Offset = Int where -1440 < it < 1440
@@ -40,6 +41,8 @@ pub fn number_at(bytes: [u8], at: Size, width: Size) -> Int? {
 
 // Reads "22:14:15" or "22:14:15.003", and returns what follows it too.
 pub fn read_wall_time(bytes: [u8]) -> (WallTime, [u8])? {
+  claim result == said.clock(bytes)
+
   if bytes.size < 8 or bytes[2] != ':' or bytes[5] != ':' { return none }
   hour = try time.Hour.of(try number_at(bytes, 0, 2))
   minute = try time.MinuteOrSecond.of(try number_at(bytes, 3, 2))
@@ -50,12 +53,16 @@ pub fn read_wall_time(bytes: [u8]) -> (WallTime, [u8])? {
 
 // RFC 5424 allows six digits. Many senders write nine, so the rest are dropped.
 fn read_fraction(bytes: [u8]) -> (Microsecond, [u8])? {
+  claim result == said.fraction(bytes)
+
   rest = bytes.strip_prefix(".") else return (0, bytes)
   fraction = rest.span(digits)
   if fraction.is_empty() { return none }
 
   var micros = 0
   for place in 0..6 {
+    invariant micros == value_of_digits((fraction + "00000")[..place], 10)
+
     micros = micros * 10 + if place < fraction.size { Int(fraction[place]) - '0' } else { 0 }
   }
 
@@ -64,6 +71,9 @@ fn read_fraction(bytes: [u8]) -> (Microsecond, [u8])? {
 
 // Reads a whole word such as "2003-10-11T22:14:15.003-07:00".
 pub fn read_rfc3339(word: [u8]) -> Stamp? {
+  claim (result is none) == (said.rfc3339(word) is none)
+  claim if result is some(stamp) { said.rfc3339(word) == said.in_full(stamp) }
+
   if word.size < 11 or word[10] is not 'T' | 't' { return none }
   date = try time.Date.parse(word[..10])
   (wall, zone) = try read_wall_time(word[11..])
@@ -71,6 +81,8 @@ pub fn read_rfc3339(word: [u8]) -> Stamp? {
 }
 
 fn read_offset(zone: [u8]) -> Offset? {
+  claim result == said.zone(zone)
+
   if zone is ['Z' | 'z'] { return 0 }
   if zone is not ['+' | '-', _, _, ':', _, _] { return none }
   hours = try time.Hour.of(try number_at(zone, 1, 2))

@@ -3,6 +3,7 @@
 import time
 import ./arrival { Arrival, Yearless }
 import ./message { Message, Priority, Inferred }
+import ./said
 import ./stamp { Stamp }
 
 const months: [Str; 12] = [
@@ -41,10 +42,18 @@ fn skip_spaces(bytes: [u8]) -> [u8] { bytes[bytes.skip(0, " ")..] }
 
 // Reads "Oct 11 22:14:15", "Oct 11 2003 22:14:15" or an RFC 3339 time.
 fn read_time(bytes: [u8], arrival: Arrival) -> (Stamp, Inferred, [u8])? {
+  claim (result is none) == (said.traditional_time(bytes) is none)
+  claim if result is some((sent, inferred, rest))
+      and said.traditional_time(bytes) is some((given, after)) {
+    arrival.fills_in(given, sent)
+      and inferred == Inferred { year: given.year is none, offset: given.offset is none }
+      and rest == after
+  }
+
   (word, after_word) = next_word(bytes)
   if stamp.read_rfc3339(word) is some(exact) { return (exact, Inferred {}, after_word) }
 
-  month = 1 + try months.find_where(name => word.equals_no_case_ascii(name))
+  month = try read_month(word)
   (day_word, after_day) = next_word(after_word)
   if day_word.size > 2 { return none }
   day = try time.Day.of(try day_word.parse_digits(10))
@@ -65,7 +74,15 @@ fn read_time(bytes: [u8], arrival: Arrival) -> (Stamp, Inferred, [u8])? {
   (sent, Inferred { year: year is none, offset: true }, rest)
 }
 
+fn read_month(word: [u8]) -> time.Month? {
+  claim result == said.month_named(word)
+
+  1 + try months.find_where(name => word.equals_no_case_ascii(name))
+}
+
 fn next_word(bytes: [u8]) -> ([u8], [u8]) {
+  claim result == said.first_word(bytes)
+
   end = bytes.find_or_end(' ')
   (bytes[..end], skip_spaces(bytes[end..]))
 }
