@@ -30,4 +30,4 @@
 - A `#` isn't escaped, so a sender's own `#012` looks like a line feed, and is kept whole like one.
 - A character is a Unicode code point, so a cut may fall between a letter and its combining accent.
 - A line doesn't say that it was shortened. Only the caller is told.
-- A first element that's exactly the marks of an earlier relay is read as marks.
+- A first element that's exactly the marks of an earlier relay is read as marks. If the structured data breaks off after it, the marks are still set, and all of that data is text.

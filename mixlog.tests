@@ -146,3 +146,11 @@ test "every set of marks is read back, and outlasts the text and the fields" {
   expect relayed(packet, packet.size) == (packet, :nothing)
   expect relayed(packet, head.size) == (head, :fields)
 }
+
+test "an earlier relay's marks are kept even if what follows them is broken" {
+  header = "<0>1 2026-12-31T23:59:58Z h p - -"
+  tail = `[inferred@32473 parts="year,offset"]` + each(`[origin ip="192.0`, "[", "hi")
+  marked = header + ` [inferred@32473 parts="year,offset,layout"]`
+  expect relayed("{header} {tail}", marked.size) == (marked, :text)
+  expect rewritten("{header} {tail}") == "{marked} {tail}"
+}

@@ -1,6 +1,6 @@
 // Reads the style of RFC 5424.
 
-import ./message { Message, Priority, Element, Field }
+import ./message { Message, Priority, Element, Field, Inferred }
 import ./stamp { Stamp }
 
 const name_bytes = ascii_set_where(c => message.is_in_name(c))
@@ -19,7 +19,10 @@ pub fn parse(priority: Priority, bytes: [u8]) -> Message? {
     header_word(rest, message.max_process_id) else return broken_at(found, rest)
   (found.message_id, rest) =
     header_word(rest, message.max_message_id) else return broken_at(found, rest)
-  (found.elements, rest) = structured_data(rest) else return broken_at(found, rest)
+  (found.elements, rest) = structured_data(rest) else {
+    if leading_marks(rest) is some(marks) { found.inferred = marks }
+    return broken_at(found, rest)
+  }
 
   // As a mere element, an earlier relay's marks could be dropped, and its guesses would pass for
   // facts.
@@ -29,6 +32,13 @@ pub fn parse(priority: Priority, bytes: [u8]) -> Message? {
   }
 
   found.with_text(rest)
+}
+
+// Reads an earlier relay's marks from structured data that breaks off later. As mere text, they
+// could be cut off.
+fn leading_marks(bytes: [u8]) -> Inferred? {
+  (first, _) = try element(try bytes.strip_prefix("["))
+  first.marks()
 }
 
 fn broken_at(take found: Message, rest: [u8]) -> Message {
