@@ -6,6 +6,7 @@ import ./arrival { Arrival, UnixMicros }
 import ./line { Loss }
 import ./message { Message, Priority }
 import ./modern
+import ./parts
 import ./rules { is_one_line }
 import ./said
 import ./stamp { Offset }
@@ -38,6 +39,13 @@ export fn parse(packet: [u8], arrival_micros: Int, offset_minutes: Int) -> Messa
       offset: offset_minutes,
     })
   }
+
+  claim if succeeds and result.style is :traditional {
+    result.inferred.host == (result.host.size > 0 and result.program.size == 0)
+  }
+
+  // Nothing is lost or made up.
+  claim if succeeds { parts.account_for(result, said.body(packet)) }
 
   // These are tested here, since a value that broke a parameter's type would stop the C program.
   time = UnixMicros.of(arrival_micros) else fail :bad_arrival_time

@@ -3,6 +3,7 @@
 import time
 import ./arrival { Arrival, Yearless }
 import ./message { Message, Priority, Inferred }
+import ./parts
 import ./said
 import ./stamp { Stamp }
 
@@ -18,6 +19,11 @@ const tag_bytes = ascii_set_where(c => '!' <= c <= '~' and c is not ':' | '[' | 
 
 // Reads what follows the priority, or returns none unless that begins with a time.
 pub fn parse(priority: Priority, bytes: [u8], arrival: Arrival) -> Message? {
+  claim if result is some(found) {
+    said.traditional_time(bytes.trim_start_chars(" ")) is some((_, after))
+      and parts.account_for_traditional(found, after)
+  }
+
   (sent, inferred, after_time) = try read_time(skip_spaces(bytes), arrival)
   var found = Message.new(:traditional, priority, sent), rest = skip_spaces(after_time)
   found.inferred = inferred
@@ -104,6 +110,10 @@ data Tag { program: Str, process_id: Str, text: [u8] }
 // Reads "su: " or "su[77]: ". A tag that's too long for RFC 5424 stays in the text, where it's
 // whole.
 fn read_tag(bytes: [u8]) -> Tag? {
+  claim if result is some(tag) {
+    parts.after_tag(bytes, tag.program, tag.process_id) == tag.text
+  }
+
   program = bytes.span(tag_bytes)
   if not 1 <= program.size <= message.max_program { return none }
 
