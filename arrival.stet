@@ -97,6 +97,9 @@ fn Arrival.distance(self, stamp: Stamp) -> Int { (stamp.unix_micros() - @time).a
 // the nearest of all years if it gave none.
 pub spec fn Arrival.fills_in(self, given: said.Time, stamp: Stamp) -> Bool {
   opaque
+
+  claim if given == said.in_full(stamp) { result }
+
   sent = Yearless { month: given.month, day: given.day, wall: given.wall }
   completes(stamp, sent, given.offset else @offset) and match given.year {
     some(year) => stamp.date.year == year

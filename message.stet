@@ -1,6 +1,7 @@
 // A message's parts, whichever style it came in.
 
 import ./format
+import ./parts
 import ./rules { is_printable }
 import ./stamp { Stamp }
 
@@ -80,6 +81,8 @@ pub fn Inferred.names(self) -> Text {
 // Reads an element that an earlier relay wrote. Returns none if it says anything else, however
 // little.
 pub fn Element.marks(self) -> Inferred? {
+  claim if result is some(found) { parts.is_marks(self, found) }
+
   if @id != marks_id { return none }
   [field] = @fields else return none
   names = (try field.value.utf8()).split(',').list()

@@ -1,6 +1,8 @@
 // Reads the style of RFC 5424.
 
 import ./message { Message, Priority, Element, Field, Inferred }
+import ./parts
+import ./said
 import ./stamp { Stamp }
 
 const name_bytes = ascii_set_where(c => message.is_in_name(c))
@@ -9,6 +11,23 @@ const quote_or_backslash = ascii_set("\"\\")
 // Reads what follows the priority, or returns none unless that begins with version 1 and a time. If
 // a later part is malformed, the parts before it are kept, and the text begins there.
 pub fn parse(priority: Priority, bytes: [u8]) -> Message? {
+  claim (result is none) == (said.modern_time(bytes) is none)
+  claim if result is some(found) {
+    found.style is :rfc5424 and found.facility * 8 + found.severity == priority
+  }
+
+  claim if result is some(found) and said.modern_time(bytes) is some(word) {
+    if found.time is some(sent) {
+      said.rfc3339(word) == said.in_full(sent)
+    } else {
+      said.rfc3339(word) is none
+    }
+  }
+
+  claim if result is some(found) {
+    parts.account_for_modern(found, bytes[2..].cut(' ').1 else [])
+  }
+
   (word, after_time) = (try bytes.strip_prefix("1 ")).cut(' ')
   time: Stamp? = if word is ['-'] { none } else { try stamp.read_rfc3339(word) }
   var found = Message.new(:rfc5424, priority, time), rest = after_time else []
@@ -48,6 +67,8 @@ fn broken_at(take found: Message, rest: [u8]) -> Message {
 
 // Each reader from here on returns what it read, and the bytes that follow.
 fn header_word(bytes: [u8], max_size: Size) -> (Str, [u8])? {
+  claim if result is some((word, rest)) { parts.after_name(bytes, word) == rest }
+
   word = bytes.span(message.printable)
   if not 1 <= word.size <= max_size { return none }
   (if word is ['-'] { "" } else { word.as_str() }, try after_separator(bytes[word.size..]))
@@ -59,10 +80,14 @@ fn after_separator(bytes: [u8]) -> [u8]? {
 }
 
 fn structured_data(bytes: [u8]) -> (List<Element>, [u8])? {
+  claim if result is some((elements, rest)) { parts.after_data(bytes, elements) == rest }
+
   if bytes.strip_prefix("-") is some(rest) { return ([], try after_separator(rest)) }
 
   var elements = List<Element>(), rest = bytes
   while rest.starts_with("[") {
+    invariant parts.after_elements(bytes, elements) == rest
+
     (next, after) = try element(rest[1..])
     elements.push(next)
     rest = after
@@ -74,10 +99,13 @@ fn structured_data(bytes: [u8]) -> (List<Element>, [u8])? {
 
 fn element(bytes: [u8]) -> (Element, [u8])? {
   claim if result is some((_, rest)) { rest.size < bytes.size }
+  claim if result is some((found, rest)) { parts.after_element(bytes, found) == rest }
 
   (id, after_id) = try name(bytes)
   var fields = List<Field>(), rest = after_id
   while rest.starts_with(" ") {
+    invariant parts.after_fields(after_id, fields) == rest
+
     (field_name, after_name) = try name(rest[1..])
     (value, after_value) = try quoted_value(try after_name.strip_prefix("=\""))
     fields.push(Field { name: field_name, value })
@@ -96,10 +124,19 @@ fn name(bytes: [u8]) -> (Str, [u8])? {
 // Reads up to the closing quote. A ] should be escaped, but it has only one meaning if it isn't.
 fn quoted_value(bytes: [u8]) -> (List<u8>, [u8])? {
   claim if result is some((_, rest)) { rest.size < bytes.size }
+  claim if result is some((value, rest)) {
+    parts.after_value(bytes, value)?.strip_prefix(`"`) == rest
+  }
 
   var value = List<u8>(), rest = bytes
   loop {
+    invariant parts.after_value(bytes, value) == rest
+
     end = try rest.find_in(quote_or_backslash)
+    prove every size in 0..end + 1 {
+      parts.after_value(bytes, value + rest[..size]) == rest[size..]
+    }
+
     value.extend(rest[..end])
     if rest[end] == '"' { return (value, rest[end + 1..]) }
 

@@ -4,13 +4,17 @@
 // It doesn't look for the parts. Each `after_` function is given one, and returns the bytes that
 // follow it, or none if the bytes don't begin with it.
 
-import ./message { Message }
+import ./format
+import ./message { Message, Element, Field, Inferred }
 import ./said
 
 // Whether all that follows the priority and the time is in the message, and nothing else is.
 pub spec fn account_for(found: Message, body: [u8]) -> Bool {
   rest = said.after_priority(body)
-  if said.is_rfc5424(body) { return found.style is :rfc5424 }
+  if said.is_rfc5424(body) {
+    return found.style is :rfc5424 and account_for_modern(found, rest[2..].cut(' ').1 else [])
+  }
+
   if said.traditional_time(rest.trim_start_chars(" ")) is some((_, after_time)) {
     return found.style is :traditional and account_for_traditional(found, after_time)
   }
@@ -39,6 +43,80 @@ pub spec fn after_tag(bytes: [u8], program: [u8], process_id: [u8]) -> [u8]? {
 
   text = try rest.strip_prefix(":")
   text.strip_prefix(" ") else text
+}
+
+// The bytes are those after the time. If the header breaks off, that has to be marked, or the
+// dashes that are written for its other parts would pass for the sender's.
+pub spec fn account_for_modern(found: Message, bytes: [u8]) -> Bool {
+  opaque
+  var rest = bytes
+  rest = after_name(rest, found.host) else return breaks_off(found, 0, rest)
+  rest = after_name(rest, found.program) else return breaks_off(found, 1, rest)
+  rest = after_name(rest, found.process_id) else return breaks_off(found, 2, rest)
+  rest = after_name(rest, found.message_id) else return breaks_off(found, 3, rest)
+  after_data(rest, found.elements) == text_of(found)
+    or breaks_off(found, 4, rest)
+    or any marks: Element {
+      is_marks(marks, found.inferred)
+        and after_data(rest, [marks] + found.elements) == text_of(found)
+    }
+}
+
+spec fn breaks_off(found: Message, count: Int, rest: [u8]) -> Bool {
+  found.inferred.layout and has_only_text(found, count, rest)
+}
+
+// Whether this is the element in which an earlier relay wrote these marks.
+pub spec fn is_marks(element: Element, inferred: Inferred) -> Bool {
+  element.id == "inferred@32473"
+    and element.fields is [field]
+    and field.name == "parts"
+    and field.value == format.mark_names(inferred)
+}
+
+pub spec fn after_name(bytes: [u8], name: [u8]) -> [u8]? {
+  after_space(try bytes.strip_prefix(if name.size == 0 { "-" } else { name }))
+}
+
+spec fn after_space(bytes: [u8]) -> [u8]? {
+  if bytes.size == 0 { bytes } else { bytes.strip_prefix(" ") }
+}
+
+pub spec fn after_data(bytes: [u8], elements: [Element]) -> [u8]? {
+  if elements.size == 0 {
+    after_name(bytes, "")
+  } else {
+    after_space(try after_elements(bytes, elements))
+  }
+}
+
+pub spec fn after_elements(bytes: [u8], elements: [Element]) -> [u8]? {
+  last = elements.last() else return bytes
+  rest = try after_elements(bytes, elements[..elements.size - 1])
+  after_element(try rest.strip_prefix("["), last)
+}
+
+// The bytes are those after the opening bracket.
+pub spec fn after_element(bytes: [u8], element: Element) -> [u8]? {
+  (try after_fields(try bytes.strip_prefix(element.id), element.fields)).strip_prefix("]")
+}
+
+pub spec fn after_fields(bytes: [u8], fields: [Field]) -> [u8]? {
+  last = fields.last() else return bytes
+  var rest = try after_fields(bytes, fields[..fields.size - 1])
+  rest = try (try rest.strip_prefix(" ")).strip_prefix(last.name)
+  rest = try after_value(try rest.strip_prefix(`="`), last.value)
+  rest.strip_prefix(`"`)
+}
+
+pub spec fn after_value(bytes: [u8], value: [u8]) -> [u8]? {
+  last = value.last() else return bytes
+  rest = try after_value(bytes, value[..value.size - 1])
+  match rest {
+    ['"', ..] => none
+    ['\\', '"' | '\\' | ']', ..] => rest[1..].strip_prefix([last])
+    else => rest.strip_prefix([last])
+  }
 }
 
 // Whether the message has nothing after its first `count` names but this text.
