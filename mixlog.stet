@@ -4,7 +4,7 @@ must not panic
 
 import ./arrival { Arrival, UnixMicros }
 import ./line { Loss }
-import ./message { Message, Priority }
+import ./message { Message, Priority, Inferred }
 import ./modern
 import ./parts
 import ./rules { is_one_line }
@@ -40,8 +40,9 @@ export fn parse(packet: [u8], arrival_micros: Int, offset_minutes: Int) -> Messa
     })
   }
 
-  claim if succeeds and result.style is :traditional {
-    result.inferred.host == (result.host.size > 0 and result.program.size == 0)
+  // Nothing else is marked either, though RFC 5424 may bring an earlier relay's marks.
+  claim if succeeds and result.style is not :rfc5424 {
+    result.inferred == guesses_in(result, said.body(packet))
   }
 
   // Nothing is lost or made up.
@@ -86,6 +87,17 @@ spec fn has_honest_time(found: Message, body: [u8], arrival: Arrival) -> Bool {
     and (given.offset is not none or found.inferred.offset)
 }
 
+spec fn guesses_in(found: Message, body: [u8]) -> Inferred {
+  given = said.time_of(body)
+  Inferred {
+    priority: said.priority(body) is none,
+    time: given is none,
+    year: given is some(sent) and sent.year is none,
+    offset: given is some(sent) and sent.offset is none,
+    host: found.host.size > 0 and found.program.size == 0,
+  }
+}
+
 pub data Written { size: Size, loss: Loss }
 
 // Reads one message as `parse` does, and writes it at the start of `buffer`, as one line of RFC
@@ -110,6 +122,7 @@ export fn rewrite(
     buffer[..result.size] == expected.text.bytes and result.loss == expected.loss
   }
 
+  claim if fails { buffer == old buffer }
   claim if parse(packet, arrival_micros, offset_minutes) returns parsed
       and line.within(parsed, buffer.size) returns _ {
     succeeds

@@ -1,4 +1,4 @@
-import ./message { Inferred, Style }
+import ./message { Style }
 
 // This is 2027-01-06T00:00:00Z.
 const now = 1_799_193_600_000_000

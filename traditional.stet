@@ -19,8 +19,11 @@ const tag_bytes = ascii_set_where(c => '!' <= c <= '~' and c is not ':' | '[' | 
 
 // Reads what follows the priority, or returns none unless that begins with a time.
 pub fn parse(priority: Priority, bytes: [u8], arrival: Arrival) -> Message? {
-  claim if result is some(found) {
-    said.traditional_time(bytes.trim_start_chars(" ")) is some((_, after))
+  spec start = said.traditional_time(bytes.trim_start_chars(" "))
+  claim (result is none) == (start is none)
+  claim if result is some(found) and start is some((given, after)) {
+    found.time is some(sent)
+      and arrival.fills_in(given, sent)
       and parts.account_for_traditional(found, after)
   }
 
