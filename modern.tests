@@ -100,6 +100,15 @@ test "a name can't hold a line break" {
   expect found.host == "" and found.text == "a\nb p - - - hi".bytes and found.inferred.layout
 }
 
+test "a name may have just the bytes that RFC 5424 allows" {
+  byte = u8(each(0..256))
+  in_host = parse(13, concat(["1 - a", [byte], "b p - - - hi"]))?.host.size == 3
+  expect in_host == (33 <= byte <= 126)
+
+  in_name = parse(13, concat(["1 - h p - - [e a", [byte], `b="v"] hi`]))?.elements.size == 1
+  expect in_name == (33 <= byte <= 126 and not `=]"`.bytes.has(byte))
+}
+
 test "other text isn't taken for this style" {
   expect parse(13, each("", "1", "1 apple fell", "2 - - - - - -", "1 2003-10-11 h p - - -")) is none
 }

@@ -28,6 +28,12 @@ test time_of {
   "Janet 5 01:02:03"          => none
 }
 
+test "each month's name gives its number" {
+  month = each(1..=12)
+  name = time.month_names[month - 1][..3]
+  expect time_of("{name} 28 2003 22:14:15") == "2003-{month.zero_pad(2)}-28T22:14:15+01:00 offset"
+}
+
 // A host that's marked as a guess gets a question mark.
 fn parts_of(text: Str) -> Text? {
   found = try parse(13, "Oct 11 22:14:15{text}", today)
@@ -61,4 +67,16 @@ test "a name that's too long for RFC 5424 stays in the text" {
   expect parts_of(" h {program}p: hi") == "h?|||{program}p: hi"
   expect parts_of(" {program}p: hi") == "|||{program}p: hi"
   expect parts_of(" h su[{id}1]: hi") == "h?|||su[{id}1]: hi"
+}
+
+test "a host is a name or an address, and a tag is any printable word" {
+  byte = u8(each(0..256))
+  start = "Oct 11 22:14:15"
+  in_host = parse(13, concat([start, " a", [byte], "b su: hi"]), today)?.host.size == 3
+  expect in_host == (byte.is_letter() or byte.is_digit() or ".-_:%".bytes.has(byte))
+
+  in_program = parse(13, concat([start, " h a", [byte], "b: hi"]), today)?.program.size == 3
+  in_id = parse(13, concat([start, " h su[1", [byte], "2]: hi"]), today)?.process_id.size == 3
+  expect in_program == (33 <= byte <= 126 and not ":[]".bytes.has(byte))
+  expect in_id == in_program
 }

@@ -71,8 +71,10 @@ fn packet_of(elements: Elements, text: Glyphs) -> Text {
   }
 
   if elements.is_empty() { packet.add("-") }
-  "{packet} {text.map(glyph => glyph.sent).join("")}"
+  "{packet} {plain(text)}"
 }
+
+fn plain(glyphs: [Glyph]) -> Text { glyphs.map(glyph => glyph.sent).join("") }
 
 test "every limit gives the longest allowed line that fits" (elements: Elements, text: Glyphs) {
   packet = packet_of(elements, text)
@@ -98,6 +100,45 @@ test "a message that's within half a year gets its true time back" (
   wall = "{clock.hour.zero_pad(2)}:{clock.minute.zero_pad(2)}:{clock.second.zero_pad(2)}"
   line = relayed("<14>{month} {date.day} {wall} h p: hi", 480, arrival * 1_000_000, offset)
   expect time.parse(line?.split(' ').get(1) else "") == sent
+}
+
+const name_pieces: [Str] = ["a", "Z", "7", ".", "-", "_"]
+
+type PieceIndex = Int where 0 <= it < name_pieces.size
+type Name = List<PieceIndex> where it.size <= 4
+
+// A name begins with a letter, so that it's never a lone dash. With no pieces, there's no name.
+fn name_of(pieces: Name) -> Text {
+  if pieces.is_empty() { "" } else { "n" + pieces.map(index => name_pieces[index]).join("") }
+}
+
+// The proofs would let a reader give up, and keep everything as text. These two tests don't.
+test "a well-formed modern message is taken apart in full" (
+  names: [Name; 4],
+  fields: Fields,
+  text: Glyphs,
+) {
+  words = names.map(pieces => name_of(pieces))
+  sent_words = words.map(word => if word.is_empty() { "-" } else { word }).join(" ")
+  sent_fields = fields.map(value => " k=\"{value.map(glyph => glyph.sent_in_value).join("")}\"")
+  packet = "<14>1 - {sent_words} [e{sent_fields.join("")}] {plain(text)}"
+
+  found = mixlog.parse(packet, now, 0)
+  expect words == [found.host, found.program, found.process_id, found.message_id]
+  expect found.elements.size == 1
+  expect found.elements[0].fields.map(field => field.value.utf8_lossy())
+    == fields.map(value => plain(value))
+  expect found.text == plain(text).bytes and not found.inferred.layout
+}
+
+test "a well-formed traditional message is taken apart in full" (names: [Name; 3], text: Glyphs) {
+  (host, program, id) = (name_of(names[0]), "p" + name_of(names[1]), name_of(names[2]))
+  tag = if id.is_empty() { "{program}:" } else { "{program}[{id}]:" }
+  packet = "<14>Oct 11 22:14:15 {host} {tag} {plain(text)}"
+
+  found = mixlog.parse(packet, now, 0)
+  expect found.host == host and found.program == program and found.process_id == id
+  expect found.text == plain(text).bytes and not found.inferred.host
 }
 
 const openings: [Str] = [
