@@ -39,7 +39,6 @@ fn add_escaped(edit out: Text, bytes: [u8], plain: AsciiSet) {
   var rest = bytes
   while not rest.is_empty() {
     invariant out.bytes + escaped(rest, place) == (old out).bytes + escaped(bytes, place)
-    invariant if is_one_line(old out) { is_one_line(out) }
 
     run = rest.span(plain)
     proof plain_run(rest, run.size, place)

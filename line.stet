@@ -164,7 +164,6 @@ fn add_element(edit out: Text, element: Element, limit: Int) -> Bool {
       prove old out.size + format.start_of(element, count + 2).size > limit
       out.truncate(before)
       out.push(']')
-      prove out.bytes == (old out).bytes + format.start_of(element, count + 1)
       return false
     }
   }

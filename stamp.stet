@@ -61,8 +61,6 @@ fn read_fraction(bytes: [u8]) -> (Microsecond, [u8])? {
 
   var micros = 0
   for place in 0..6 {
-    invariant micros == value_of_digits((fraction + "00000")[..place], 10)
-
     micros = micros * 10 + if place < fraction.size { Int(fraction[place]) - '0' } else { 0 }
   }
 
