@@ -3,6 +3,7 @@
 must not panic
 
 import ./arrival { Arrival, UnixMicros }
+import ./format
 import ./line { Loss }
 import ./message { Message, Priority, Inferred }
 import ./modern
@@ -123,6 +124,10 @@ export fn rewrite(
   }
 
   claim if fails { buffer == old buffer }
+  claim if fails :no_room(needed) {
+    needed == format.with_data(parse(packet, arrival_micros, offset_minutes), []).size
+  }
+
   claim if parse(packet, arrival_micros, offset_minutes) returns parsed
       and line.within(parsed, buffer.size) returns _ {
     succeeds

@@ -68,7 +68,8 @@ spec fn breaks_off(found: Message, count: Int, rest: [u8]) -> Bool {
 
 // Whether this is the element in which an earlier relay wrote these marks.
 pub spec fn is_marks(element: Element, inferred: Inferred) -> Bool {
-  element.id == "inferred@32473"
+  format.has_marks(inferred)
+    and element.id == "inferred@32473"
     and element.fields is [field]
     and field.name == "parts"
     and field.value == format.mark_names(inferred)
