@@ -4,6 +4,8 @@
 - **What is "the sender's clock offset"?** It's taken as the sender's offset from UTC, in minutes east, and not as a measured drift. It applies only to a time that has no zone of its own.
 - **Which enterprise number should the marks use?** RFC 5424 wants one in the name of any private element. `inferred@32473` uses the number that's reserved for examples, until the owner has one.
 - **What goes once the free text is gone?** Structured fields are dropped whole, last first, since a shortened value would pass for a true one. The room that this frees isn't given back to the text. If the header and the marks don't fit, there's no line.
+- **Should a host always be marked when the message is traditional?** "Starting backup: done" can't be told from a real host and program, so it's an exception to rule 6. Marking every host would close that, but the mark would then say nothing, so only a host with no program is marked.
+- **Should an earlier relay's marks count if they aren't the first element?** This library always writes them first. If another program puts an element before them, they're kept as an ordinary element, and can be dropped like one.
 
 ## Rules that must always hold
 1. One message never becomes two lines, whatever line breaks it contains.

@@ -64,16 +64,28 @@ A control character, or a byte that isn't UTF-8, is written in octal, as in `#01
 A line that's too long loses the end of its free text. If it's too long with no text at all, it also loses whole structured fields, last first. NOTES.md has the smaller rules.
 
 ## What's proved
-For every message, arrival time, offset and limit:
-- A call ends, and doesn't panic, given enough memory.
-- The line is within the limit, is valid UTF-8, and has no control character or line break.
-- With a valid time and offset, a message gets its line unless it's empty, or the header and the marks don't fit. Those two are never shortened.
-- A line that fits is written whole. Shortening takes fields from it only if it's too long with no text.
+For every message, arrival time, offset and limit, a call ends, and doesn't panic, given enough memory.
+
+Of what `mixlog_parse` gives, which is also what `mixlog_rewrite` writes:
+- With a valid time and offset, only an empty message is refused.
+- The style is told by the rules in NOTES.md. The priority, and each part of the time that the sender gave, are the sender's.
+- A missing year is the nearest to the arrival of all those from 0 to 9999 that have that day, and the earlier in a tie. A missing offset is yours, a missing time is the arrival, and a missing priority is 13.
+- Each of those four guesses sets its mark. So does a traditional host that no program follows, and an RFC 5424 header that isn't read to its end. A message that isn't RFC 5424 has no other marks.
+- All that follows the time is in the names, the fields, an earlier relay's marks or the text, in order, apart from separators, a value's backslash escapes and the framing at the end. No name, field or text is made up.
+
+Of the line:
+- It's within the limit, is valid UTF-8, and has no control character or line break.
+- It begins with the whole header and every mark that's set. If those don't fit, there's no line, the buffer is left alone, and `no_room` has the size that they need. Any other message that's parsed gets its line.
+- A message that fits is written whole, with every field and all of its text. `loss` says truly whether text or fields were left out.
 - When only the text is shortened, the line is a start of the whole one, and is cut at the last place that fits and splits no character or escape. If none of the text is left, the space before it goes too.
-- Given a month, a day and a time, the chosen year is the nearest to the arrival of all those from 0 to 9999 that have that day, and the earlier in a tie.
+- Fields are dropped only if the line is too long with no text. Then no text is left, and the fields are kept in order up to the first that doesn't fit. Each has its whole value, so no escape in one is split.
+- Undoing the escapes gives back the bytes of a text or a value, if it had no `#` of its own.
+
+The claims judge the code by plain definitions that don't call it, and are only as right as those are. said.stet says what priority and time a packet gives, parts.stet how its other parts stand in it, format.stet how a line is spelled, rules.stet what a line may hold, and calendar.stet what a date means.
 
 ## What's only tested
-- Telling the styles apart, finding each part (including that month, day and time), and setting the marks.
-- That the whole line is RFC 5424 and has all that the message said, and that a second relay leaves it as it is.
-- That fields are dropped whole and last first, with no text left and no escape split. This is compared with a plain model at every limit.
-- The C side: the collector, calls from several threads, and messages of 16 MB.
+- Where the host, the program and the fields end and the text begins, including the longest names and the bytes that they may have. The proofs would allow a reader that gave up early, and kept the rest as text. Nor can they know what a sender meant: "Starting backup: done" is read as a host and a program, with no mark.
+- That an earlier relay's marks are recognized, and so can't be dropped. Every set of marks is tried.
+- That format.stet's spelling is RFC 5424's, by the examples in the RFC, and that a second relay leaves a line as it is.
+- That an arrival time or an offset that's out of range, or an empty message, is refused with the right reason.
+- The C side: the collector, calls from several threads, and messages of 16 MB. No proof limits how long a call takes.
