@@ -154,3 +154,11 @@ test "an earlier relay's marks are kept even if what follows them is broken" {
   expect relayed("{header} {tail}", marked.size) == (marked, :text)
   expect rewritten("{header} {tail}") == "{marked} {tail}"
 }
+
+test "an earlier relay's marks are kept even if another element was put before them" {
+  header = "<0>1 2026-12-31T23:59:58Z h p - -"
+  (origin, marks) = (`[origin ip="192.0.2.1"]`, `[inferred@32473 parts="year,offset"]`)
+  packet = "{header} {origin}{marks} hi"
+  expect relayed(packet, 80) == ("{header} {marks}[origin]", :fields)
+  expect rewritten(packet) == "{header} {marks}{origin} hi"
+}
