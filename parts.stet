@@ -54,16 +54,37 @@ pub spec fn account_for_modern(found: Message, bytes: [u8]) -> Bool {
   rest = after_name(rest, found.program) else return breaks_off(found, 1, rest)
   rest = after_name(rest, found.process_id) else return breaks_off(found, 2, rest)
   rest = after_name(rest, found.message_id) else return breaks_off(found, 3, rest)
-  after_data(rest, found.elements) == text_of(found)
-    or breaks_off(found, 4, rest)
-    or any marks: Element {
-      is_marks(marks, found.inferred)
-        and after_data(rest, [marks] + found.elements) == text_of(found)
-    }
+  breaks_off(found, 4, rest) or any sent: List<Element> {
+    after_data(rest, sent) == text_of(found)
+      and found.inferred == marks_in(sent)
+      and found.elements == sent.filter(element => not holds_marks(element))
+  }
 }
 
 spec fn breaks_off(found: Message, count: Int, rest: [u8]) -> Bool {
   found.inferred.layout and has_only_text(found, count, rest)
+}
+
+// Each mark that an earlier relay set in any of the elements, and no other.
+pub spec fn marks_in(elements: [Element]) -> Inferred {
+  Inferred {
+    priority: has_mark(elements, marks => marks.priority),
+    time: has_mark(elements, marks => marks.time),
+    year: has_mark(elements, marks => marks.year),
+    offset: has_mark(elements, marks => marks.offset),
+    host: has_mark(elements, marks => marks.host),
+    layout: has_mark(elements, marks => marks.layout),
+  }
+}
+
+spec fn has_mark(elements: [Element], is_set: fn(Inferred) -> Bool) -> Bool {
+  any element in elements {
+    any marks: Inferred { is_marks(element, marks) and is_set(marks) }
+  }
+}
+
+pub spec fn holds_marks(element: Element) -> Bool {
+  any marks: Inferred { is_marks(element, marks) }
 }
 
 // Whether this is the element in which an earlier relay wrote these marks.

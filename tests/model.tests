@@ -1,6 +1,7 @@
 // Compares whole rewrites with a plain model, and tries the rules on jumbled messages.
 
 import time
+import ../message { Inferred }
 import ../mixlog
 
 // This is 2027-01-06T00:00:00Z.
@@ -139,6 +140,48 @@ test "a well-formed traditional message is taken apart in full" (names: [Name; 3
   found = mixlog.parse(packet, now, 0)
   expect found.host == host and found.program == program and found.process_id == id
   expect found.text == plain(text).bytes and not found.inferred.host
+}
+
+fn names_of(marks: Inferred) -> List<Str> {
+  all: List<(Str, Bool)> = [
+    ("priority", marks.priority),
+    ("time", marks.time),
+    ("year", marks.year),
+    ("offset", marks.offset),
+    ("host", marks.host),
+    ("layout", marks.layout),
+  ]
+
+  all.filter_map(((name, is_set)) => if is_set { name } else { none })
+}
+
+fn marks_element(names: [Str]) -> Text { "[inferred@32473 parts=\"{names.join(",")}\"]" }
+
+type Group = ordinary | marks(Inferred)
+type Groups = List<Group> where 1 <= it.size <= 4
+
+test "no earlier relay's mark is lost, wherever it stands and whatever follows" (groups: Groups) {
+  (ending, is_broken) = each(("", false), (" hi", false), ("hi", true), (`[b k="`, true))
+  var packet: Text = header, sent = List<Str>()
+  for group in groups {
+    match group {
+      :ordinary => packet.add(`[a k="v"]`)
+      :marks(marks) => {
+        packet.add(marks_element(names_of(marks)))
+        sent.extend(names_of(marks))
+      }
+    }
+  }
+
+  packet.add(ending)
+  if is_broken { sent.push("layout") }
+
+  found = names_of(mixlog.parse(packet, now, 0).inferred)
+  expect sent.all(name => found.has(name)) and found.all(name => sent.has(name))
+
+  shortest = header + if found.is_empty() { "-" } else { marks_element(found) }
+  expect relayed(packet, shortest.size) == shortest
+  expect relayed(packet, shortest.size - 1) is none
 }
 
 const openings: [Str] = [
