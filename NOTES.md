@@ -5,7 +5,6 @@
 - **Which enterprise number should the marks use?** RFC 5424 wants one in the name of any private element. `inferred@32473` uses the number that's reserved for examples, until the owner has one.
 - **What goes once the free text is gone?** Structured fields are dropped whole, last first, since a shortened value would pass for a true one. The room that this frees isn't given back to the text. If the header and the marks don't fit, there's no line.
 - **Should a host always be marked when the message is traditional?** "Starting backup: done" can't be told from a real host and program, so it's an exception to rule 6. Marking every host would close that, but the mark would then say nothing, so only a host with no program is marked.
-- **Should an earlier relay's marks count if they aren't the first element?** This library always writes them first. If another program puts an element before them, they're kept as an ordinary element, and can be dropped like one.
 
 ## Rules that must always hold
 1. One message never becomes two lines, whatever line breaks it contains.
@@ -32,4 +31,4 @@
 - A `#` isn't escaped, so a sender's own `#012` looks like a line feed, and is kept whole like one.
 - A character is a Unicode code point, so a cut may fall between a letter and its combining accent.
 - A line doesn't say that it was shortened. Only the caller is told.
-- A first element that's exactly the marks of an earlier relay is read as marks. If the structured data breaks off after it, the marks are still set, and all of that data is text.
+- An element that's exactly the marks of an earlier relay is read as marks, wherever it stands, and is written first. Several are merged into one. If the structured data breaks off after it, the marks are still set, and all of that data is text.

@@ -1,6 +1,8 @@
 // How a message is spelled as a line, from RFC 5424 and README.md, for claims to judge the code by.
 // It calls none of the code that writes lines, and none of it is built.
 
+part proofs/format
+
 import ./message { Message, Element, Field, Inferred }
 import ./stamp { Stamp }
 

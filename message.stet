@@ -80,8 +80,11 @@ pub fn Inferred.names(self) -> Text {
 
 // Reads an element that an earlier relay wrote. Returns none if it says anything else, however
 // little.
-pub fn Element.marks(self) -> Inferred? {
+fn Element.marks(self) -> Inferred? {
   claim if result is some(found) { parts.is_marks(self, found) }
+  claim every sent: Inferred {
+    if parts.is_marks(self, sent) { result == sent }
+  }
 
   if @id != marks_id { return none }
   [field] = @fields else return none
@@ -95,8 +98,29 @@ pub fn Element.marks(self) -> Inferred? {
     layout: names.has("layout"),
   }
 
+  prove every sent: Inferred {
+    if parts.is_marks(self, sent) { marks == sent }
+  } by {
+    format.names_read_back(sent)
+  }
+
   is_exact = field.name == marks_field and marks.is_any() and field.value == marks.names().bytes
   if is_exact { marks } else { none }
+}
+
+// Gathers the marks that earlier relays set in any of the elements.
+pub fn marks_in(elements: [Element]) -> Inferred {
+  claim result == parts.marks_in(elements)
+
+  all = elements.filter_map(element => element.marks())
+  Inferred {
+    priority: all.any(marks => marks.priority),
+    time: all.any(marks => marks.time),
+    year: all.any(marks => marks.year),
+    offset: all.any(marks => marks.offset),
+    host: all.any(marks => marks.host),
+    layout: all.any(marks => marks.layout),
+  }
 }
 
 fn add_name(edit out: Text, name: Str, is_set: Bool) {
@@ -139,6 +163,15 @@ pub type Priority = Int where 0 <= it <= 191
 // Starts a message that has no other parts yet.
 pub fn Message.new(style: Style, priority: Priority, time: Stamp?) -> Message {
   Message { style, facility: priority / 8, severity: priority % 8, time }
+}
+
+// Sets the elements and the marks. If an earlier relay's marks were left among the elements, they
+// could be dropped, and its guesses would pass for facts.
+pub fn Message.with_elements(take self, take sent: List<Element>) -> Message {
+  inferred = marks_in(sent)
+  var elements = sent
+  elements.retain(element => element.marks() is none)
+  Message { ..self, elements, inferred }
 }
 
 pub fn Message.with_text(take self, text: [u8]) -> Message {

@@ -38,26 +38,13 @@ pub fn parse(priority: Priority, bytes: [u8]) -> Message? {
     header_word(rest, message.max_process_id) else return broken_at(found, rest)
   (found.message_id, rest) =
     header_word(rest, message.max_message_id) else return broken_at(found, rest)
-  (found.elements, rest) = structured_data(rest) else {
-    if leading_marks(rest) is some(marks) { found.inferred = marks }
+  (sent, text) = structured_data(rest) else {
+    // As mere text, an earlier relay's marks could be cut off.
+    found.inferred = message.marks_in(whole_elements(rest).0)
     return broken_at(found, rest)
   }
 
-  // As a mere element, an earlier relay's marks could be dropped, and its guesses would pass for
-  // facts.
-  if found.elements.first()?.marks() is some(marks) {
-    found.inferred = marks
-    found.elements.remove(0)
-  }
-
-  found.with_text(rest)
-}
-
-// Reads an earlier relay's marks from structured data that breaks off later. As mere text, they
-// could be cut off.
-fn leading_marks(bytes: [u8]) -> Inferred? {
-  (first, _) = try element(try bytes.strip_prefix("["))
-  first.marks()
+  found.with_elements(sent).with_text(text)
 }
 
 fn broken_at(take found: Message, rest: [u8]) -> Message {
@@ -84,17 +71,25 @@ fn structured_data(bytes: [u8]) -> (List<Element>, [u8])? {
 
   if bytes.strip_prefix("-") is some(rest) { return ([], try after_separator(rest)) }
 
+  (elements, rest) = whole_elements(bytes)
+  if elements.is_empty() { return none }
+  (elements, try after_separator(rest))
+}
+
+// Reads elements up to the first that's malformed.
+fn whole_elements(bytes: [u8]) -> (List<Element>, [u8]) {
+  claim parts.after_elements(bytes, result.0) == result.1
+
   var elements = List<Element>(), rest = bytes
   while rest.starts_with("[") {
     invariant parts.after_elements(bytes, elements) == rest
 
-    (next, after) = try element(rest[1..])
+    (next, after) = element(rest[1..]) else break
     elements.push(next)
     rest = after
   }
 
-  if elements.is_empty() { return none }
-  (elements, try after_separator(rest))
+  (elements, rest)
 }
 
 fn element(bytes: [u8]) -> (Element, [u8])? {

@@ -1,0 +1,36 @@
+// Shows that splitting the marks' names at their commas finds just the marks that were set.
+
+part of format
+
+pub proof fn names_read_back(marks: Inferred) {
+  spec names = mark_names(marks).parts(',')
+  claim names.has("priority") == marks.priority
+  claim names.has("time") == marks.time
+  claim names.has("year") == marks.year
+  claim names.has("offset") == marks.offset
+  claim names.has("host") == marks.host
+  claim names.has("layout") == marks.layout
+
+  spec to_priority = mark(marks.priority, "priority")
+  spec to_time = to_priority + mark(marks.time, "time")
+  spec to_year = to_time + mark(marks.year, "year")
+  spec to_offset = to_year + mark(marks.offset, "offset")
+  spec to_host = to_offset + mark(marks.host, "host")
+  mark_adds_part([], marks.priority, "priority")
+  mark_adds_part(to_priority, marks.time, "time")
+  mark_adds_part(to_time, marks.year, "year")
+  mark_adds_part(to_year, marks.offset, "offset")
+  mark_adds_part(to_offset, marks.host, "host")
+  mark_adds_part(to_host, marks.layout, "layout")
+  parts_join([], ',', mark_names(marks))
+}
+
+proof fn mark_adds_part(before: [u8], is_set: Bool, name: [u8]) {
+  require not name.has(',')
+  claim every other: List<u8> {
+    (before + mark(is_set, name)).parts(',').has(other)
+      == (before.parts(',').has(other) or (is_set and other == name))
+  }
+
+  parts_join(before, ',', name)
+}
