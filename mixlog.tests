@@ -162,3 +162,10 @@ test "an earlier relay's marks are kept even if another element was put before t
   expect relayed(packet, 80) == ("{header} {marks}[origin]", :fields)
   expect rewritten(packet) == "{header} {marks}{origin} hi"
 }
+
+test "a dash that begins the text isn't taken for a name, and lost" {
+  (sent, start) = ("<14>2003-10-11T22:14:15Z", "<14>1 2003-10-11T22:14:15Z")
+  expect rewritten("{sent} - 5 degrees") == "{start} - - - - - - 5 degrees"
+  expect rewritten("{sent} reading -: no data")
+    == start + ` reading - - - [inferred@32473 parts="host"] -: no data`
+}
