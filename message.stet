@@ -19,9 +19,10 @@ pub const max_process_id = 128
 pub const max_message_id = 32
 pub const max_name = 32
 
-// Whether RFC 5424 allows this as a part of the header.
+// Whether RFC 5424 can carry this as a part of the header. It can't carry a lone dash, since that's
+// how it writes a part that's empty.
 pub fn is_word(word: Str, max_size: Size) -> Bool {
-  word.size <= max_size and word.bytes.all(byte => '!' <= byte <= '~')
+  word.size <= max_size and word != "-" and word.bytes.all(byte => '!' <= byte <= '~')
 }
 
 // Whether RFC 5424 allows this as the name of an element or a field.
