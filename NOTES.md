@@ -24,6 +24,7 @@
 - February 29 with no year goes to the nearest leap year, even if that's years ahead.
 - A time keeps its sender's offset. Its fraction is cut to microseconds, and written with 0, 3 or 6 digits.
 - After a traditional time, `name:` and a space, or `name[id]:`, is the program. One word before that is the host, so "Starting backup: done" from a sender that gives neither is read as both, with no mark.
+- A lone `-` is never a name. In `- su[-]: hi` it means that there's no host and no process ID. In any other place in a traditional message, it's text.
 - Only RFC 5424 messages have structured fields. Brackets in any other are text.
 - A name that's too long for RFC 5424 isn't shortened. The text begins there instead.
 - Repeated elements and fields are kept, in order. In a value, a bare `]` or a stray `\` is accepted, and escaped when it's written.

@@ -25,6 +25,11 @@ pub fn is_word(word: Str, max_size: Size) -> Bool {
   word.size <= max_size and word != "-" and word.bytes.all(byte => '!' <= byte <= '~')
 }
 
+// A sender writes a dash for a part of the header that it doesn't have.
+pub fn empty_if_dash(word: Str) -> Str {
+  if word == "-" { "" } else { word }
+}
+
 // Whether RFC 5424 allows this as the name of an element or a field.
 pub fn is_name(name: Str) -> Bool {
   1 <= name.size <= max_name and name.bytes.all(byte => is_in_name(byte))

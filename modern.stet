@@ -58,7 +58,7 @@ fn header_word(bytes: [u8], max_size: Size) -> (Str, [u8])? {
 
   word = bytes.span(message.printable)
   if not 1 <= word.size <= max_size { return none }
-  (if word is ['-'] { "" } else { word.as_str() }, try after_separator(bytes[word.size..]))
+  (message.empty_if_dash(word.as_str()), try after_separator(bytes[word.size..]))
 }
 
 // A part ends at a space, or with the message.

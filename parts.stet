@@ -25,7 +25,9 @@ pub spec fn account_for(found: Message, body: [u8]) -> Bool {
 // The bytes are those after the time.
 pub spec fn account_for_traditional(found: Message, bytes: [u8]) -> Bool {
   opaque
-  rest = bytes.trim_start_chars(" ").strip_prefix(found.host) else return false
+  start = bytes.trim_start_chars(" ")
+  has_dash_for_host = found.host.size == 0 and found.program.size > 0 and start.starts_with("- ")
+  rest = start.strip_prefix(if has_dash_for_host { "-" } else { found.host }) else return false
   after_tag(rest.trim_start_chars(" "), found.program, found.process_id) == text_of(found)
     and found.message_id.size == 0
     and found.elements.size == 0
@@ -37,7 +39,9 @@ pub spec fn after_tag(bytes: [u8], program: [u8], process_id: [u8]) -> [u8]? {
   }
 
   var rest = try bytes.strip_prefix(program)
-  if process_id.size > 0 or rest.starts_with("[") {
+  if process_id.size == 0 and rest.starts_with("[-]") {
+    rest = rest[3..]
+  } else if process_id.size > 0 or rest.starts_with("[") {
     rest = try (try (try rest.strip_prefix("[")).strip_prefix(process_id)).strip_prefix("]")
   }
 

@@ -105,7 +105,10 @@ fn read_host(bytes: [u8]) -> (Str, [u8])? {
 
   // Of the words that end with a colon, only an IPv6 address such as "2001:db8::" is a host.
   if host.as_str().ends_with(":") and not host.as_str().ends_with("::") { return none }
-  (host.as_str(), skip_spaces(rest))
+
+  // Before a tag, a dash says that there's no host. Otherwise it begins the text.
+  if host is ['-'] and read_tag(skip_spaces(rest)) is none { return none }
+  (message.empty_if_dash(host.as_str()), skip_spaces(rest))
 }
 
 data Tag { program: Str, process_id: Str, text: [u8] }
@@ -118,7 +121,7 @@ fn read_tag(bytes: [u8]) -> Tag? {
   }
 
   program = bytes.span(tag_bytes)
-  if not 1 <= program.size <= message.max_program { return none }
+  if not 1 <= program.size <= message.max_program or program is ['-'] { return none }
 
   rest = bytes[program.size..]
   if rest.strip_prefix(":") is some(text) {
@@ -131,7 +134,11 @@ fn read_tag(bytes: [u8]) -> Tag? {
   process_id = inside.span(tag_bytes)
   if process_id.size > message.max_process_id { return none }
   text = try inside[process_id.size..].strip_prefix("]:")
-  Tag { program: program.as_str(), process_id: process_id.as_str(), text: after_space(text) }
+  Tag {
+    program: program.as_str(),
+    process_id: message.empty_if_dash(process_id.as_str()),
+    text: after_space(text),
+  }
 }
 
 fn after_space(bytes: [u8]) -> [u8] { bytes.strip_prefix(" ") else bytes }

@@ -55,6 +55,11 @@ test parts_of {
   " h last message repeated"        => "h?|||last message repeated"
   " h http://example.com"           => "h?|||http://example.com"
   " h list[3] is bad"               => "h?|||list[3] is bad"
+  " - su[-]: hi"                    => "|su||hi"
+  " - 5 degrees"                    => "|||- 5 degrees"
+  " -: hi"                          => "|||-: hi"
+  " h -[77]: hi"                    => "h?|||-[77]: hi"
+  " -h -sh[-1]: hi"                 => "-h|-sh|-1|hi"
   " *** restart ***"                => "|||*** restart ***"
   " a\nb su: hi"                    => "|||a\nb su: hi"
   ""                                => "|||"
