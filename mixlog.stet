@@ -28,9 +28,8 @@ const terminators = ascii_set("\n\r\0")
 // be recognized is kept as text. The result points into `packet`.
 export fn parse(packet: [u8], arrival_micros: Int, offset_minutes: Int) -> Message fails Problem {
   claim terminates
-  claim if 0 <= arrival_micros < 253_402_300_800_000_000 and -1440 < offset_minutes < 1440 {
-    fails == packet.all(byte => byte is '\n' | '\r' | 0)
-  }
+  claim fails == (refusal(packet, arrival_micros, offset_minutes) is not none)
+  claim if fails Problem(problem) { refusal(packet, arrival_micros, offset_minutes) == problem }
 
   // A guess never passes for something that the sender said.
   claim if succeeds { has_honest_priority(result, said.body(packet)) }
@@ -64,6 +63,13 @@ export fn parse(packet: [u8], arrival_micros: Int, offset_minutes: Int) -> Messa
   var found = parse_older(default_priority, bytes, arrival)
   found.inferred.priority = true
   found
+}
+
+// Why a message can't be read, if it can't.
+spec fn refusal(packet: [u8], arrival_micros: Int, offset_minutes: Int) -> Problem? {
+  if not 0 <= arrival_micros < 253_402_300_800_000_000 { return :bad_arrival_time }
+  if not -1440 < offset_minutes < 1440 { return :bad_offset }
+  if packet.all(byte => byte is '\n' | '\r' | 0) { :empty } else { none }
 }
 
 // Whether the priority is the sender's, or there was none and it's marked.
@@ -123,6 +129,15 @@ export fn rewrite(
     buffer[..result.size] == expected.text.bytes and result.loss == expected.loss
   }
 
+  // A collector ignores an empty message, so the wrong reason could hide a lost one.
+  claim if fails Problem(problem) {
+    match refusal(packet, arrival_micros, offset_minutes) {
+      some(reason) => problem == reason
+      none => problem is :no_room(_)
+    }
+  }
+
+  claim if succeeds { refusal(packet, arrival_micros, offset_minutes) is none }
   claim if fails { buffer == old buffer }
   claim if fails :no_room(needed) {
     needed == format.with_data(parse(packet, arrival_micros, offset_minutes), []).size
