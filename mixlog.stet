@@ -40,7 +40,7 @@ export fn parse(packet: [u8], arrival_micros: Int, offset_minutes: Int) -> Messa
     })
   }
 
-  // Nothing else is marked either, though RFC 5424 may bring an earlier relay's marks.
+  // Nothing else is marked either. `account_for` says which marks an RFC 5424 message has.
   claim if succeeds and result.style is not :rfc5424 {
     result.inferred == guesses_in(result, said.body(packet))
   }

@@ -54,19 +54,34 @@ pub spec fn after_tag(bytes: [u8], program: [u8], process_id: [u8]) -> [u8]? {
 pub spec fn account_for_modern(found: Message, bytes: [u8]) -> Bool {
   opaque
   var rest = bytes
-  rest = after_name(rest, found.host) else return breaks_off(found, 0, rest)
-  rest = after_name(rest, found.program) else return breaks_off(found, 1, rest)
-  rest = after_name(rest, found.process_id) else return breaks_off(found, 2, rest)
-  rest = after_name(rest, found.message_id) else return breaks_off(found, 3, rest)
-  breaks_off(found, 4, rest) or any sent: List<Element> {
-    after_data(rest, sent) == text_of(found)
+  rest = after_name(rest, found.host) else return breaks_at_name(found, 0, 255, rest)
+  rest = after_name(rest, found.program) else return breaks_at_name(found, 1, 48, rest)
+  rest = after_name(rest, found.process_id) else return breaks_at_name(found, 2, 128, rest)
+  rest = after_name(rest, found.message_id) else return breaks_at_name(found, 3, 32, rest)
+  has_data(found, rest) or breaks_at_data(found, rest)
+}
+
+// A header may only break off at a word that RFC 5424 doesn't allow there.
+spec fn breaks_at_name(found: Message, count: Int, max_size: Int, bytes: [u8]) -> Bool {
+  word = bytes[..bytes.find_or_end(' ')]
+  not (1 <= word.size <= max_size and every byte in word { '!' <= byte <= '~' })
+    and found.inferred == Inferred { layout: true }
+    and has_only_text(found, count, bytes)
+}
+
+spec fn has_data(found: Message, bytes: [u8]) -> Bool {
+  any sent: List<Element> {
+    after_data(bytes, sent) == text_of(found)
       and found.inferred == marks_in(sent)
       and found.elements == sent.filter(element => not holds_marks(element))
   }
 }
 
-spec fn breaks_off(found: Message, count: Int, rest: [u8]) -> Bool {
-  found.inferred.layout and has_only_text(found, count, rest)
+spec fn breaks_at_data(found: Message, bytes: [u8]) -> Bool {
+  has_only_text(found, 4, bytes) and any whole: List<Element> {
+    after_elements(bytes, whole) is not none
+      and found.inferred == Inferred { ..marks_in(whole), layout: true }
+  }
 }
 
 // Each mark that an earlier relay set in any of the elements, and no other.
