@@ -31,6 +31,4 @@ proof fn mark_adds_part(before: [u8], is_set: Bool, name: [u8]) {
     (before + mark(is_set, name)).parts(',').has(other)
       == (before.parts(',').has(other) or (is_set and other == name))
   }
-
-  parts_join(before, ',', name)
 }
