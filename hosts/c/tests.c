@@ -120,5 +120,6 @@ int main(void) {
   test_huge("<14>1 - - - - - [a b=\"", "\\\\", "\"] hi", mixlog_Loss_fields);
   test_huge("<14>1 - - - - - [a b=\"", "\\x", "", mixlog_Loss_text);
   test_huge("<14>1 - - - - - [inferred@32473 parts=\"", "year,", "\"][", mixlog_Loss_text);
+  test_huge("<14>1 - - - - - ", "[a][inferred@32473 parts=\"year\"]", " hi", mixlog_Loss_fields);
   puts("The C tests passed.");
 }
