@@ -43,9 +43,9 @@ int main(void) {
     from gate
 
 - `mixlog_rewrite` writes the line with no newline or zero byte after it, and `loss` says what it left out. The buffer mustn't overlap the packet.
-- `mixlog_parse` gives the style, priority, time, host, program, structured fields, text and marks. They point into the packet, so keep that until you've dropped the message.
+- `mixlog_parse` gives the style, priority, time, host, program, structured fields, text and marks. They point into the packet, so keep that until you've dropped the message. Test `time.is_some` before you use the time, since an RFC 5424 sender may give none.
 - There's no result if the message is `empty`, if the arrival time is outside the years 1970 to 9999, if the offset is a day or more, or if there's `no_room` for the header and the marks.
-- There's no state, so any thread may call. A typical rewrite takes under a microsecond. Time and memory grow with the message, and not with the limit: 16 MB of tiny elements takes about 250 MB. Running out of memory aborts the process, unless the call is inside `mixlog_TRY`.
+- There's no state, so any thread may call. A typical rewrite takes under a microsecond. Time and memory grow with the message, and not with the limit: 16 MB of tiny elements takes up to about 500 MB. Running out of memory aborts the process, unless the call is inside `mixlog_TRY`.
 
 ## What it writes
 The marks are the first element of the structured data, and are left out if nothing was inferred.
@@ -67,11 +67,13 @@ A line that's too long loses the end of its free text. If it's too long with no 
 For every message, arrival time, offset and limit, a call ends, and doesn't panic, given enough memory.
 
 Of what `mixlog_parse` gives, which is also what `mixlog_rewrite` writes:
-- With a valid time and offset, only an empty message is refused.
+- It refuses an empty message, and an arrival time or an offset that's out of range, each with the right reason. It refuses nothing else.
 - The style is told by the rules in NOTES.md. The priority, and each part of the time that the sender gave, are the sender's.
 - A missing year is the nearest to the arrival of all those from 0 to 9999 that have that day, and the earlier in a tie. A missing offset is yours, a missing time is the arrival, and a missing priority is 13.
-- Each of those four guesses sets its mark. So does a traditional host that no program follows, and an RFC 5424 header that isn't read to its end. A message that isn't RFC 5424 has no other marks.
-- All that follows the time is in the names, the fields, an earlier relay's marks or the text, in order, apart from separators, a value's backslash escapes and the framing at the end. No name, field or text is made up.
+- Each of those four guesses sets its mark. So does a traditional host that no program follows, and an RFC 5424 header that isn't read to its end. There are no other marks, apart from an earlier relay's.
+- An RFC 5424 host, program, process ID and message ID are all read, up to the first that the RFC doesn't allow.
+- If the structured data is read to its end, each element that's exactly an earlier relay's marks sets them, wherever it stands.
+- All that follows the time is in the names, the fields, an earlier relay's marks or the text, in order, apart from separators, a dash that stands for a missing part, a value's backslash escapes and the framing at the end. No name, field or text is made up.
 
 Of the line:
 - It's within the limit, is valid UTF-8, and has no control character or line break.
@@ -81,11 +83,10 @@ Of the line:
 - Fields are dropped only if the line is too long with no text. Then no text is left, and the fields are kept in order up to the first that doesn't fit. Each has its whole value, so no escape in one is split.
 - Undoing the escapes gives back the bytes of a text or a value, if it had no `#` of its own.
 
-The claims judge the code by plain definitions that don't call it, and are only as right as those are. said.stet says what priority and time a packet gives, parts.stet how its other parts stand in it, format.stet how a line is spelled, rules.stet what a line may hold, and calendar.stet what a date means.
+The claims judge the code by plain definitions that don't call it, and are only as right as those are. said.stet says what priority and time a packet gives, parts.stet how its other parts stand in it, format.stet how a line is spelled, rules.stet what a line may hold, and calendar.stet what a date means. Like the code, they trust Stet's standard library to read a number or a date such as 2003-10-11.
 
 ## What's only tested
-- Where the host, the program and the fields end and the text begins, including the longest names and the bytes that they may have. The proofs would allow a reader that gave up early, and kept the rest as text. Nor can they know what a sender meant: "Starting backup: done" is read as a host and a program, with no mark.
-- That an earlier relay's marks are recognized, and so can't be dropped. Every set of marks is tried.
+- Where a traditional host and program end and the text begins, and that well-formed structured data is taken apart, including the longest names and the bytes that they may have. The proofs would allow a reader that gave up early on those, and kept the rest as text. Nor can they know what a sender meant: "Starting backup: done" is read as a host and a program, with no mark.
+- That an earlier relay's marks are kept if the structured data breaks off after them.
 - That format.stet's spelling is RFC 5424's, by the examples in the RFC, and that a second relay leaves a line as it is.
-- That an arrival time or an offset that's out of range, or an empty message, is refused with the right reason.
 - The C side: the collector, calls from several threads, and messages of 16 MB. No proof limits how long a call takes.
