@@ -169,3 +169,86 @@ test "a dash that begins the text isn't taken for a name, and lost" {
   expect rewritten("{sent} reading -: no data")
     == start + ` reading - - - [inferred@32473 parts="host"] -: no data`
 }
+
+// Expects this line, and that `parse` gives the parts and the marks that are in it.
+fn expect_line(packet: Str, expected: Str, arrival: Int = now, offset: Int = 60) {
+  var buffer = List.filled(480, u8(0))
+  written = rewrite(packet, arrival, offset, edit buffer)
+  expect buffer[..written.size].utf8_lossy() == expected
+  expect Message { ..parse(packet, arrival, offset), style: :rfc5424 } == parse(expected, 0, 0)
+  expect rewritten(expected) == expected
+}
+
+test "a zone after the time of day is the sender's offset" {
+  expect_line(
+    "<189>Jan  5 23:59:01.123 UTC: %SYS-5-CONFIG_I: Configured",
+    `<189>1 2027-01-05T23:59:01.123Z - %SYS-5-CONFIG_I - - [inferred@32473 parts="year"] Configured`,
+  )
+}
+
+test "a year after the time of day is the sender's year" {
+  expect_line(
+    "<189>Jan  5 23:59:01 2025 sw2 sshd[3]: login",
+    `<189>1 2025-01-05T23:59:01+01:00 sw2 sshd 3 - [inferred@32473 parts="offset"] login`,
+  )
+}
+
+test "a year and a zone may come in either order" {
+  expect_line(
+    "<13>Jan  5 23:59:01 PST 2028 gate su: hi",
+    "<13>1 2028-01-05T23:59:01-08:00 gate su - - - hi",
+  )
+  expect_line(
+    "<13>Jan  1 00:00:09 1970  CEST: gate su: hi",
+    "<13>1 1970-01-01T00:00:09+02:00 gate su - - - hi",
+  )
+}
+
+test "a name that several zones share gets the collector's offset, and its mark" {
+  expect_line(
+    "<13>Jan  6 07:59:01 {each("CST", "IST", "BST")} sw1 lldp: up",
+    `<13>1 2027-01-06T07:59:01+08:00 sw1 lldp - - [inferred@32473 parts="year,offset"] up`,
+    offset: 480,
+  )
+}
+
+test "a missing year is chosen with the sender's zone" {
+  // This is 2027-07-02T12:00:00Z, so in UTC there's a tie.
+  midyear = 1_814_529_600_000_000
+  expect_line(
+    "<13>Jan  1 00:00:00 UTC gate su: hi",
+    `<13>1 2027-01-01T00:00:00Z gate su - - [inferred@32473 parts="year"] hi`,
+    midyear,
+  )
+  expect_line(
+    "<13>Jan  1 00:00:00 JST gate su: hi",
+    `<13>1 2028-01-01T00:00:00+09:00 gate su - - [inferred@32473 parts="year"] hi`,
+    midyear,
+  )
+}
+
+test "a word that's no year or zone is a host or a program" {
+  expect_line(
+    "<13>Jan  5 23:59:01 2029 su: hi",
+    `<13>1 2027-01-05T23:59:01+01:00 2029 su - - [inferred@32473 parts="year,offset"] hi`,
+  )
+  expect_line(
+    "<13>Jan  5 2026 23:59:01 2025 su: hi",
+    `<13>1 2026-01-05T23:59:01+01:00 2025 su - - [inferred@32473 parts="offset"] hi`,
+  )
+  expect_line(
+    "<13>Jan  5 23:59:01: UTC su: hi",
+    `<13>1 2027-01-05T23:59:01+01:00 UTC su - - [inferred@32473 parts="year,offset"] hi`,
+  )
+  expect_line(
+    "<13>Jan  5 23:59:01 EST[7]: hi",
+    `<13>1 2027-01-05T23:59:01+01:00 - EST 7 - [inferred@32473 parts="year,offset"] hi`,
+  )
+}
+
+test "there's no time if the year after it has no such day" {
+  expect_line(
+    "<13>Feb 29 12:00:00 2025 gate su: hi",
+    `<13>1 2027-01-06T00:00:00Z - - - - [inferred@32473 parts="time"] Feb 29 12:00:00 2025 gate su: hi`,
+  )
+}
