@@ -94,17 +94,18 @@ fn Arrival.in_year(self, sent: Yearless, year: Int) -> Stamp? {
 fn Arrival.distance(self, stamp: Stamp) -> Int { (stamp.unix_micros() - @time).abs() }
 
 // Whether the stamp has each part that the sender gave, the collector's offset if it gave none, and
-// the nearest of all years if it gave none.
+// the nearest of all years at that offset if it gave none.
 pub spec fn Arrival.fills_in(self, given: said.Time, stamp: Stamp) -> Bool {
   opaque
 
   claim if given == said.in_full(stamp) { result }
 
   sent = Yearless { month: given.month, day: given.day, wall: given.wall }
+  zoned = Arrival { time: @time, offset: stamp.offset }
   completes(stamp, sent, given.offset else @offset) and match given.year {
     some(year) => stamp.date.year == year
     none => every other in 0..10_000 {
-      if exists(other, sent.month, sent.day) { is_preferred(self, sent, stamp.date.year, other) }
+      if exists(other, sent.month, sent.day) { is_preferred(zoned, sent, stamp.date.year, other) }
     }
   }
 }

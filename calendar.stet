@@ -22,6 +22,24 @@ pub spec fn exists(year: Int, month: time.Month, day: Int) -> Bool {
   0 <= year <= 9999 and 1 <= day <= length
 }
 
+// The year in UTC of an instant.
+pub spec fn year_at(unix_micros: Int) -> Int {
+  year_of_day(days_before_year(1970) + unix_micros / 86_400_000_000)
+}
+
+// Counting in years of average length gives it to within one.
+spec fn year_of_day(day: Int) -> Int {
+  opaque
+
+  claim if day >= 0 {
+    days_before_year(result) <= day < days_before_year(result + 1)
+  }
+
+  near = day * 400 / days_before_year(400)
+  if day < days_before_year(near) { return near - 1 }
+  if day < days_before_year(near + 1) { near } else { near + 1 }
+}
+
 // Microseconds since 1970 in UTC, when a clock that's `offset` minutes ahead shows this.
 pub spec fn instant(year: Int, month: time.Month, day: Int, wall: WallTime, offset: Int) -> Int {
   days = days_before_year(year) - days_before_year(1970) + days_before_month(year, month) + day - 1

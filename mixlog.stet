@@ -42,11 +42,11 @@ export fn parse(packet: [u8], arrival_micros: Int, offset_minutes: Int) -> Messa
 
   // Nothing else is marked either. `account_for` says which marks an RFC 5424 message has.
   claim if succeeds and result.style is not :rfc5424 {
-    result.inferred == guesses_in(result, said.body(packet))
+    result.inferred == guesses_in(result, said.body(packet), arrival_micros)
   }
 
   // Nothing is lost or made up.
-  claim if succeeds { parts.account_for(result, said.body(packet)) }
+  claim if succeeds { parts.account_for(result, said.body(packet), arrival_micros) }
 
   // These are tested here, since a value that broke a parameter's type would stop the C program.
   time = UnixMicros.of(arrival_micros) else fail :bad_arrival_time
@@ -83,7 +83,7 @@ spec fn has_honest_priority(found: Message, body: [u8]) -> Bool {
 
 // Whether the time has all that the sender gave, and each part that's filled in is marked.
 spec fn has_honest_time(found: Message, body: [u8], arrival: Arrival) -> Bool {
-  given = said.time_of(body) else {
+  given = said.time_of(body, arrival.time) else {
     if said.is_rfc5424(body) { return found.time is none }
     return found.inferred.time and found.time is some(stamp) and stamp.unix_micros() == arrival.time
   }
@@ -94,8 +94,8 @@ spec fn has_honest_time(found: Message, body: [u8], arrival: Arrival) -> Bool {
     and (given.offset is not none or found.inferred.offset)
 }
 
-spec fn guesses_in(found: Message, body: [u8]) -> Inferred {
-  given = said.time_of(body)
+spec fn guesses_in(found: Message, body: [u8], arrival_micros: Int) -> Inferred {
+  given = said.time_of(body, arrival_micros)
   Inferred {
     priority: said.priority(body) is none,
     time: given is none,

@@ -9,13 +9,13 @@ import ./message { Message, Element, Field, Inferred }
 import ./said
 
 // Whether all that follows the priority and the time is in the message, and nothing else is.
-pub spec fn account_for(found: Message, body: [u8]) -> Bool {
+pub spec fn account_for(found: Message, body: [u8], arrival_micros: Int) -> Bool {
   rest = said.after_priority(body)
   if said.is_rfc5424(body) {
     return found.style is :rfc5424 and account_for_modern(found, rest[2..].cut(' ').1 else [])
   }
 
-  if said.traditional_time(rest.trim_start_chars(" ")) is some((_, after_time)) {
+  if said.traditional_time(rest.trim_start_chars(" "), arrival_micros) is some((_, after_time)) {
     return found.style is :traditional and account_for_traditional(found, after_time)
   }
 

@@ -36,9 +36,9 @@ pub spec fn in_full(stamp: Stamp) -> Time {
 }
 
 // Returns the time of a message in either style, if it has one that exists.
-pub spec fn time_of(bytes: [u8]) -> Time? {
+pub spec fn time_of(bytes: [u8], arrival_micros: Int) -> Time? {
   if is_rfc5424(bytes) { return rfc3339(try modern_time(after_priority(bytes))) }
-  (try traditional_time(after_priority(bytes).trim_start_chars(" "))).0
+  (try traditional_time(after_priority(bytes).trim_start_chars(" "), arrival_micros)).0
 }
 
 pub spec fn is_rfc5424(bytes: [u8]) -> Bool {
@@ -60,7 +60,7 @@ pub spec fn rfc3339(word: [u8]) -> Time? {
 }
 
 // Returns the time that the bytes begin with, and what follows it.
-pub spec fn traditional_time(bytes: [u8]) -> (Time, [u8])? {
+pub spec fn traditional_time(bytes: [u8], arrival_micros: Int) -> (Time, [u8])? {
   opaque
   (first, after_first) = first_word(bytes)
   if rfc3339(first) is some(exact) { return (exact, after_first) }
@@ -69,15 +69,77 @@ pub spec fn traditional_time(bytes: [u8]) -> (Time, [u8])? {
   (third, after_third) = first_word(after_second)
   month = try month_named(first)
   day = try number(second, 31)
-  year = if third.size == 4 { third.parse_digits(10) } else { none }
+  early_year = if third.size == 4 { third.parse_digits(10) } else { none }
+  (wall, after_clock) = try clock(if early_year is none { after_second } else { after_third })
+  (year, offset, after_time) = year_and_zone(after_clock, early_year, arrival_micros)
 
   // The year 2000 has every day that any year has.
   if second.size > 2 or not calendar.exists(year else 2000, month, day) { return none }
 
-  (wall, after_clock) = try clock(if year is none { after_second } else { after_third })
-  rest = after_clock.strip_prefix(":") else after_clock
+  rest = after_time.strip_prefix(":") else after_time
   if rest is not [] | [' ', ..] { return none }
-  (Time { year, month, day, wall, offset: none }, rest)
+  (Time { year, month, day, wall, offset }, rest)
+}
+
+// The bytes are those after a time of day, and `early_year` is any that came before it. Returns the
+// year and the offset that the sender gave, and what follows them, with any final colon.
+pub spec fn year_and_zone(
+  bytes: [u8],
+  early_year: Int?,
+  arrival_micros: Int,
+) -> (Int?, Int?, [u8]) {
+  opaque
+  (first, after_first) = further_word(bytes)
+  (second, after_second) = further_word(after_first)
+  if early_year is none {
+    if late_year(first, arrival_micros) is some(year) {
+      if is_zone_name(second) { return (year, offset_named(second), after_second) }
+      return (year, none, after_first)
+    }
+
+    if is_zone_name(first) and late_year(second, arrival_micros) is some(year) {
+      return (year, offset_named(first), after_second)
+    }
+  }
+
+  (early_year, offset_named(first), if is_zone_name(first) { after_first } else { bytes })
+}
+
+// Returns the word after one or more spaces, less any final colon, and what follows that.
+pub spec fn further_word(bytes: [u8]) -> ([u8], [u8]) {
+  opaque
+  if bytes is not [' ', ..] { return ([], bytes) }
+  start = bytes.trim_start_chars(" ")
+  whole = first_word(start).0
+  size = if whole.ends_with(":") { whole.size - 1 } else { whole.size }
+  (start[..size], start[size..])
+}
+
+pub spec fn late_year(word: [u8], arrival_micros: Int) -> Int? {
+  opaque
+  year = try number(word, calendar.year_at(arrival_micros) + 1)
+  if word.size == 4 and year >= 1970 { year } else { none }
+}
+
+pub spec fn is_zone_name(word: [u8]) -> Bool {
+  offset_named(word) is not none or word == "CST" or word == "IST" or word == "BST"
+}
+
+pub spec fn offset_named(word: [u8]) -> Int? {
+  opaque
+  match word {
+    "JST" => 540
+    "EEST" => 180
+    "EET" | "CEST" => 120
+    "CET" => 60
+    "UTC" | "GMT" => 0
+    "EDT" => -240
+    "EST" | "CDT" => -300
+    "MDT" => -360
+    "MST" | "PDT" => -420
+    "PST" => -480
+    else => none
+  }
 }
 
 pub spec fn first_word(bytes: [u8]) -> ([u8], [u8]) {

@@ -19,7 +19,7 @@ const tag_bytes = ascii_set_where(c => '!' <= c <= '~' and c is not ':' | '[' | 
 
 // Reads what follows the priority, or returns none unless that begins with a time.
 pub fn parse(priority: Priority, bytes: [u8], arrival: Arrival) -> Message? {
-  spec start = said.traditional_time(bytes.trim_start_chars(" "))
+  spec start = said.traditional_time(bytes.trim_start_chars(" "), arrival.time)
   claim (result is none) == (start is none)
   claim if result is some(found) and start is some((given, after)) {
     found.time is some(sent)
@@ -51,9 +51,9 @@ fn skip_spaces(bytes: [u8]) -> [u8] { bytes[bytes.skip(0, " ")..] }
 
 // Reads "Oct 11 22:14:15", "Oct 11 2003 22:14:15" or an RFC 3339 time.
 fn read_time(bytes: [u8], arrival: Arrival) -> (Stamp, Inferred, [u8])? {
-  claim (result is none) == (said.traditional_time(bytes) is none)
+  claim (result is none) == (said.traditional_time(bytes, arrival.time) is none)
   claim if result is some((sent, inferred, rest))
-      and said.traditional_time(bytes) is some((given, after)) {
+      and said.traditional_time(bytes, arrival.time) is some((given, after)) {
     arrival.fills_in(given, sent)
       and inferred == Inferred { year: given.year is none, offset: given.offset is none }
       and rest == after

@@ -89,18 +89,83 @@ type ArrivalSecond = Int where 0 <= it < 250_000_000_000
 type HalfYearOfSeconds = Int where -182 * 86_400 <= it <= 182 * 86_400
 type Offset = Int where -1440 < it < 1440
 
+// What a sender's clock shows, such as (2003, "Oct 11", "22:14:15").
+fn shown_at(unix_seconds: Int, offset: Int) -> (Int, Text, Text) {
+  local = Moment.from_seconds(unix_seconds + offset * 60)
+  (date, clock) = (time.date(local), time.time_of_day(local))
+  month = time.month_names[date.month - 1][..3]
+  wall = "{clock.hour.zero_pad(2)}:{clock.minute.zero_pad(2)}:{clock.second.zero_pad(2)}"
+  (date.year, "{month} {date.day}", wall)
+}
+
 test "a message that's within half a year gets its true time back" (
   arrival: ArrivalSecond,
   delay: HalfYearOfSeconds,
   offset: Offset,
 ) {
   sent = Moment.from_seconds(arrival - delay)
-  local = Moment.from_seconds(arrival - delay + offset * 60)
-  (date, clock) = (time.date(local), time.time_of_day(local))
-  month = time.month_names[date.month - 1][..3]
-  wall = "{clock.hour.zero_pad(2)}:{clock.minute.zero_pad(2)}:{clock.second.zero_pad(2)}"
-  line = relayed("<14>{month} {date.day} {wall} h p: hi", 480, arrival * 1_000_000, offset)
+  (_, day, wall) = shown_at(arrival - delay, offset)
+  line = relayed("<14>{day} {wall} h p: hi", 480, arrival * 1_000_000, offset)
   expect time.parse(line?.split(' ').get(1) else "") == sent
+}
+
+// Each zone's name, and its hours from UTC if the name settles them.
+const zones: [(Str, Int?)] = [
+  ("", none),
+  ("CST", none),
+  ("IST", none),
+  ("BST", none),
+  ("UTC", 0),
+  ("GMT", 0),
+  ("CET", 1),
+  ("CEST", 2),
+  ("EET", 2),
+  ("EEST", 3),
+  ("JST", 9),
+  ("EST", -5),
+  ("EDT", -4),
+  ("CDT", -5),
+  ("MST", -7),
+  ("MDT", -6),
+  ("PST", -8),
+  ("PDT", -7),
+]
+
+type YearPlace = nowhere | before_time | before_zone | after_zone
+type Spaces = Int where 1 <= it <= 3
+
+data Spelling { year: YearPlace, spaces: Spaces, has_colon: Bool, has_host: Bool }
+
+test "however a time is spelled, the event keeps its time, host and program" (
+  arrival: ArrivalSecond,
+  delay: HalfYearOfSeconds,
+  collector_offset: Offset,
+  spelling: Spelling,
+) {
+  for (zone, hours) in zones {
+    offset = hours.map(count => count * 60) else collector_offset
+    (year, day, wall) = shown_at(arrival - delay, offset)
+
+    // After the time of day, 1969 isn't a year.
+    if year < 1970 and spelling.year is :before_zone | :after_zone { continue }
+
+    words: List<Text> = match spelling.year {
+      :nowhere => [day, wall, zone]
+      :before_time => [day, "{year}", wall, zone]
+      :before_zone => [day, wall, "{year}", zone]
+      :after_zone => [day, wall, zone, "{year}"]
+    }
+
+    var sent = words.filter(word => not word.is_empty()).join(" ".repeat(spelling.spaces))
+    if spelling.has_colon { sent.push(':') }
+    host = if spelling.has_host { "h" } else { "" }
+
+    found = mixlog.parse("<14>{sent} {host} p: hi", arrival * 1_000_000, collector_offset)
+    expect found.time?.unix_micros() == (arrival - delay) * 1_000_000
+    expect found.time?.offset == offset
+    expect found.inferred == Inferred { year: spelling.year is :nowhere, offset: hours is none }
+    expect found.host == host and found.program == "p" and found.text == "hi".bytes
+  }
 }
 
 const name_pieces: [Str] = ["a", "Z", "7", ".", "-", "_"]
@@ -215,6 +280,9 @@ const fragments: [Str] = [
   "#012",
   "#u",
   "20",
+  "2024",
+  "PST",
+  "CST",
   "é",
   "\u{85}",
   "\u{2029}",
