@@ -10,11 +10,12 @@ import ./stamp { Stamp, WallTime, Offset, micros_per_day, micros_per_minute }
 // Microseconds since the start of 1970 in UTC, up to the end of the year 9999.
 pub type UnixMicros = Int where 0 <= it < 253_402_300_800_000_000
 
-// `offset` is that of the sender's clock.
+// `offset` is that of the sender's clock, by the collector's account.
 pub data Arrival { time: UnixMicros, offset: Offset }
 
-fn Arrival.date(self) -> time.Date {
+pub fn Arrival.date(self) -> time.Date {
   claim is_in_year(self, result.year)
+  claim result.year == calendar.year_at(@time)
 
   time.Date.from_day_number(@time / micros_per_day)
 }
@@ -35,8 +36,8 @@ pub fn Arrival.stamp(self) -> Stamp {
   Stamp { date: @date(), wall, offset: 0 }
 }
 
-// A time in the traditional style, such as "Oct 11 22:14:15".
-pub data Yearless { month: time.Month, day: time.Day, wall: WallTime }
+// A time in the traditional style, such as "Oct 11 22:14:15", and the offset of its clock.
+pub data Yearless { month: time.Month, day: time.Day, wall: WallTime, offset: Offset }
 
 // Leap days are at most eight years apart, so the nearest is within four years.
 const years_to_search = 4
@@ -47,7 +48,7 @@ const years_to_search = 4
 pub fn Arrival.nearest(self, sent: Yearless) -> Stamp? {
   // The year 2000 has every day that any year has.
   claim (result is not none) == exists(2000, sent.month, sent.day)
-  claim if result is some(chosen) { completes(chosen, sent, @offset) }
+  claim if result is some(chosen) { completes(chosen, sent) }
   claim every other in 0..10_000 {
     if result is some(chosen) and exists(other, sent.month, sent.day) {
       is_preferred(self, sent, chosen.date.year, other)
@@ -57,9 +58,7 @@ pub fn Arrival.nearest(self, sent: Yearless) -> Stamp? {
   this_year = @date().year
   var best: Stamp? = none
   for year in this_year - years_to_search..this_year + years_to_search + 1 {
-    invariant if best is some(chosen) {
-      completes(chosen, sent, @offset) and chosen.date.year < year
-    }
+    invariant if best is some(chosen) { completes(chosen, sent) and chosen.date.year < year }
 
     invariant every other in this_year - years_to_search..year {
       if exists(other, sent.month, sent.day) {
@@ -86,9 +85,9 @@ pub fn Arrival.nearest(self, sent: Yearless) -> Stamp? {
 
 fn Arrival.in_year(self, sent: Yearless, year: Int) -> Stamp? {
   claim (result is not none) == exists(year, sent.month, sent.day)
-  claim if result is some(stamp) { completes(stamp, sent, @offset) and stamp.date.year == year }
+  claim if result is some(stamp) { completes(stamp, sent) and stamp.date.year == year }
 
-  Stamp { date: try time.Date.of(year, sent.month, sent.day), wall: sent.wall, offset: @offset }
+  Stamp { date: try time.Date.of(year, sent.month, sent.day), wall: sent.wall, offset: sent.offset }
 }
 
 fn Arrival.distance(self, stamp: Stamp) -> Int { (stamp.unix_micros() - @time).abs() }
@@ -100,27 +99,27 @@ pub spec fn Arrival.fills_in(self, given: said.Time, stamp: Stamp) -> Bool {
 
   claim if given == said.in_full(stamp) { result }
 
-  sent = Yearless { month: given.month, day: given.day, wall: given.wall }
-  zoned = Arrival { time: @time, offset: stamp.offset }
-  completes(stamp, sent, given.offset else @offset) and match given.year {
+  offset = Offset.of(given.offset else @offset) else return false
+  sent = Yearless { month: given.month, day: given.day, wall: given.wall, offset }
+  completes(stamp, sent) and match given.year {
     some(year) => stamp.date.year == year
     none => every other in 0..10_000 {
-      if exists(other, sent.month, sent.day) { is_preferred(zoned, sent, stamp.date.year, other) }
+      if exists(other, sent.month, sent.day) { is_preferred(self, sent, stamp.date.year, other) }
     }
   }
 }
 
-spec fn completes(stamp: Stamp, sent: Yearless, offset: Int) -> Bool {
+spec fn completes(stamp: Stamp, sent: Yearless) -> Bool {
   stamp.date.month == sent.month
     and stamp.date.day == sent.day
     and stamp.wall == sent.wall
-    and stamp.offset == offset
+    and stamp.offset == sent.offset
 }
 
 // How far from its arrival a message would be, if it was sent in this year.
 spec fn gap(arrival: Arrival, sent: Yearless, year: Int) -> Int {
   opaque
-  (instant(year, sent.month, sent.day, sent.wall, arrival.offset) - arrival.time).abs()
+  (instant(year, sent.month, sent.day, sent.wall, sent.offset) - arrival.time).abs()
 }
 
 spec fn is_preferred(arrival: Arrival, sent: Yearless, year: Int, other: Int) -> Bool {

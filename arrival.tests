@@ -1,13 +1,13 @@
 import ./stamp
 
-fn arriving(at: Str, offset: Offset) -> Arrival {
+fn arriving(at: Str) -> Arrival {
   moment = time.parse(at) else panic("a test's time is invalid")
-  Arrival { time: moment.micros(), offset }
+  Arrival { time: moment.micros(), offset: 0 }
 }
 
 fn year_for(at: Str, offset: Offset, month: time.Month, day: time.Day, clock: Str) -> Int? {
   (wall, _) = stamp.read_wall_time(clock) else panic("a test's time is invalid")
-  arriving(at, offset).nearest(Yearless { month, day, wall })?.date.year
+  arriving(at).nearest(Yearless { month, day, wall, offset })?.date.year
 }
 
 test year_for {

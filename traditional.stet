@@ -5,7 +5,7 @@ import ./arrival { Arrival, Yearless }
 import ./message { Message, Priority, Inferred }
 import ./parts
 import ./said
-import ./stamp { Stamp }
+import ./stamp { Stamp, Offset }
 
 const months: [Str; 12] = [
   "Jan", "Feb", "Mar", "Apr", "May", "Jun", "Jul", "Aug", "Sep", "Oct", "Nov", "Dec",
@@ -49,7 +49,7 @@ pub fn parse(priority: Priority, bytes: [u8], arrival: Arrival) -> Message? {
 
 fn skip_spaces(bytes: [u8]) -> [u8] { bytes[bytes.skip(0, " ")..] }
 
-// Reads "Oct 11 22:14:15", "Oct 11 2003 22:14:15" or an RFC 3339 time.
+// Reads "Oct 11 22:14:15", which may have a year and a zone, or an RFC 3339 time.
 fn read_time(bytes: [u8], arrival: Arrival) -> (Stamp, Inferred, [u8])? {
   claim (result is none) == (said.traditional_time(bytes, arrival.time) is none)
   claim if result is some((sent, inferred, rest))
@@ -68,19 +68,87 @@ fn read_time(bytes: [u8], arrival: Arrival) -> (Stamp, Inferred, [u8])? {
   day = try time.Day.of(try day_word.parse_digits(10))
 
   (year_word, after_year) = next_word(after_day)
-  year = if year_word.size == 4 { year_word.parse_digits(10) } else { none }
-  (wall, after_wall) = try stamp.read_wall_time(if year is none { after_day } else { after_year })
+  early_year = four_digits(year_word)
+  (wall, after_wall) =
+    try stamp.read_wall_time(if early_year is none { after_day } else { after_year })
+  (year, given_offset, after_time) = read_year_and_zone(after_wall, early_year, arrival)
 
   // Some routers put a colon after the time.
-  rest = after_wall.strip_prefix(":") else after_wall
+  rest = after_time.strip_prefix(":") else after_time
   if not at_word_end(rest) { return none }
 
+  offset = given_offset else arrival.offset
   sent = match year {
-    some(given) => Stamp { date: try time.Date.of(given, month, day), wall, offset: arrival.offset }
-    none => try arrival.nearest(Yearless { month, day, wall })
+    some(given) => Stamp { date: try time.Date.of(given, month, day), wall, offset }
+    none => try arrival.nearest(Yearless { month, day, wall, offset })
   }
 
-  (sent, Inferred { year: year is none, offset: true }, rest)
+  (sent, Inferred { year: year is none, offset: given_offset is none }, rest)
+}
+
+// Reads what may follow a time of day: a year, a zone, or one of each in either order. Returns the
+// sender's year, which is `early_year` if one came before the time of day, and the sender's offset.
+fn read_year_and_zone(bytes: [u8], early_year: Int?, arrival: Arrival) -> (Int?, Offset?, [u8]) {
+  claim result == said.year_and_zone(bytes, early_year, arrival.time)
+
+  (year_so_far, before_zone) = read_late_year(bytes, early_year, arrival)
+  (word, after_zone) = further_word(before_zone)
+  zone = zone_named(word) else return (year_so_far, none, before_zone)
+  (year, rest) = read_late_year(after_zone, year_so_far, arrival)
+  (year, zone.offset, rest)
+}
+
+// Reads a year unless one is `known`. A number that's out of range is likelier to be a host.
+fn read_late_year(bytes: [u8], known: Int?, arrival: Arrival) -> (Int?, [u8]) {
+  if known is not none { return (known, bytes) }
+
+  (word, rest) = further_word(bytes)
+  if four_digits(word) is some(year) and 1970 <= year <= arrival.date().year + 1 {
+    return (year, rest)
+  }
+
+  (none, bytes)
+}
+
+fn four_digits(word: [u8]) -> Int? {
+  if word.size == 4 { word.parse_digits(10) } else { none }
+}
+
+// A name that several zones share has no offset.
+data Zone { offset: Offset? }
+
+fn zone_named(word: [u8]) -> Zone? {
+  claim (result is not none) == said.is_zone_name(word)
+  claim if result is some(zone) { zone.offset == said.offset_named(word) }
+
+  hours = match word {
+    "UTC" | "GMT" => 0
+    "CET" => 1
+    "CEST" | "EET" => 2
+    "EEST" => 3
+    "JST" => 9
+    "EDT" => -4
+    "EST" | "CDT" => -5
+    "MDT" => -6
+    "MST" | "PDT" => -7
+    "PST" => -8
+    "CST" | "IST" | "BST" => return Zone { offset: none }
+    else => return none
+  }
+
+  Zone { offset: hours * 60 }
+}
+
+// Returns the word that a time may go on with. A final colon is left in what follows, where it
+// stops any more words from being read.
+fn further_word(bytes: [u8]) -> ([u8], [u8]) {
+  claim result == said.further_word(bytes)
+
+  if not bytes.starts_with(" ") { return ([], bytes) }
+  start = skip_spaces(bytes)
+  whole = start[..start.find_or_end(' ')]
+  word = whole.strip_suffix(":") else whole
+  (word, start[word.size..])
 }
 
 fn read_month(word: [u8]) -> time.Month? {

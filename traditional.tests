@@ -18,6 +18,10 @@ test time_of {
   " JAN 05 01:02:03.25:"      => "2027-01-05T01:02:03.250+01:00 year offset"
   "Oct 11 2003 22:14:15"      => "2003-10-11T22:14:15+01:00 offset"
   "2003-10-11T22:14:15-07:00" => "2003-10-11T22:14:15-07:00"
+  "Oct 11 2003 22:14:15 EDT:" => "2003-10-11T22:14:15-04:00"
+  "Oct 11 22:14:15.5 2003:"   => "2003-10-11T22:14:15.500+01:00 offset"
+  "Feb 29 01:02:03 BST 2024"  => "2024-02-29T01:02:03+01:00 offset"
+  "Feb 29 01:02:03 UTC 2027"  => none
   "Feb 30 01:02:03"           => none
   "Feb 29 2027 01:02:03"      => none
   "Jan 0 01:02:03"            => none
@@ -63,6 +67,40 @@ test parts_of {
   " *** restart ***"                => "|||*** restart ***"
   " a\nb su: hi"                    => "|||a\nb su: hi"
   ""                                => "|||"
+}
+
+test "only a whole word is a year or a zone" {
+  word = each("1969", "2029", "02025", "202", "2025x", "2001::", "utc", "UTC2", "UTC::", "AEST")
+  expect parts_of(" {word} su: hi") == "{word}|su||hi"
+  expect parts_of(" +202 su: hi") == "|||+202 su: hi"
+  expect parts_of(" Z su: hi") == "Z|su||hi"
+}
+
+test "a time takes one year and one zone, and nothing after its colon" {
+  (ending, host) = each(
+    ("2025", "2026"),
+    ("UTC", "GMT"),
+    ("CST", "UTC"),
+    ("2025 UTC", "2026"),
+    ("UTC 2025", "GMT"),
+    ("UTC:", "2025"),
+    ("2025:", "UTC"),
+  )
+  expect parts_of(" {ending} {host} su: hi") == "{host}|su||hi"
+}
+
+test "a year or a zone may end the message, but needs a space before it" {
+  word = each("2025", "2025:", "UTC", "UTC:")
+  expect parts_of(" {word}") == "|||"
+  expect parts_of(word) is none and parts_of("\t{word}") is none
+}
+
+test "the last year that counts goes by the arrival's year in UTC" {
+  // This is 2027-01-01T00:00:00Z.
+  (new_year, offset) = (1_798_761_600_000_000, each(-600, 0, 600))
+  packet = "Jan 1 00:00:00 2028 su: hi"
+  expect parse(13, packet, Arrival { time: new_year - 1, offset })?.host == "2028"
+  expect parse(13, packet, Arrival { time: new_year, offset })?.time?.date.year == 2028
 }
 
 test "a name that's too long for RFC 5424 stays in the text" {
