@@ -252,3 +252,24 @@ test "there's no time if the year after it has no such day" {
     `<13>1 2027-01-06T00:00:00Z - - - - [inferred@32473 parts="time"] Feb 29 12:00:00 2025 gate su: hi`,
   )
 }
+
+test "an RFC 5424 time with no zone gets the collector's offset, and its mark" {
+  expect_line(
+    `<30>1 2027-01-05T23:59:01 web1 app 1 - [a b="c"] hi`,
+    `<30>1 2027-01-05T23:59:01+01:00 web1 app 1 - [inferred@32473 parts="offset"][a b="c"] hi`,
+  )
+}
+
+test "a traditional message may have an RFC 3339 time with no zone" {
+  expect_line(
+    "<30>2027-01-05T23:59:01.5 web1 app[1]: hi",
+    `<30>1 2027-01-05T23:59:01.500+01:00 web1 app 1 - [inferred@32473 parts="offset"] hi`,
+  )
+}
+
+test "the mark for a missing zone is merged with an earlier relay's marks" {
+  expect_line(
+    `<30>1 2027-01-05T23:59:01 web1 - - - [a b="c"][inferred@32473 parts="year,host"] hi`,
+    `<30>1 2027-01-05T23:59:01+01:00 web1 - - - [inferred@32473 parts="year,offset,host"][a b="c"] hi`,
+  )
+}
