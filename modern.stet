@@ -24,8 +24,8 @@ pub fn parse(priority: Priority, bytes: [u8]) -> Message? {
     }
   }
 
-  claim if result is some(found) {
-    parts.account_for_modern(found, bytes[2..].cut(' ').1 else [])
+  claim if result is some(found) and said.modern_time(bytes) is some(word) {
+    parts.account_for_modern(found, bytes[2..].cut(' ').1 else [], said.lacks_zone(word))
   }
 
   (word, after_time) = (try bytes.strip_prefix("1 ")).cut(' ')

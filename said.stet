@@ -51,13 +51,17 @@ pub spec fn modern_time(bytes: [u8]) -> [u8]? {
   if word == "-" or rfc3339(word) is not none { word } else { none }
 }
 
+// The zone may be missing, though RFC 3339 requires one.
 pub spec fn rfc3339(word: [u8]) -> Time? {
   opaque
   if word.get(10) is not some('T' | 't') { return none }
   date = try time.Date.parse(word[..10])
   (wall, rest) = try clock(word[11..])
-  Time { year: date.year, month: date.month, day: date.day, wall, offset: try zone(rest) }
+  offset: Int? = if rest.size == 0 { none } else { try zone(rest) }
+  Time { year: date.year, month: date.month, day: date.day, wall, offset }
 }
+
+pub spec fn lacks_zone(word: [u8]) -> Bool { rfc3339(word) is some(given) and given.offset is none }
 
 // Returns the time that the bytes begin with, and what follows it.
 pub spec fn traditional_time(bytes: [u8], arrival_micros: Int) -> (Time, [u8])? {

@@ -255,6 +255,8 @@ const openings: [Str] = [
   "<14>1 ",
   "<14>1 - ",
   "<14>1 2003-10-11T22:14:15.5+02:00 h p 1 m ",
+  "<14>1 2003-10-11T22:14:15 ",
+  "<14>2003-10-11T22:14:15",
   `<14>1 - - - - - [a k="`,
   "<14>Feb 29 22:14:15 ",
   "Oct 11 2003 22:14:15 h ",
@@ -293,12 +295,8 @@ type OpeningIndex = Int where 0 <= it < openings.size
 type FragmentIndex = Int where 0 <= it < fragments.size
 type Part = fragment(FragmentIndex) | byte(u8)
 
-test "a jumble becomes at most one line, which a second relay leaves as it is" (
-  opening: OpeningIndex,
-  parts: List<Part>,
-  limit: u8,
-) {
-  var packet = copy openings[opening].bytes
+fn jumble(opening: Str, parts: [Part]) -> List<u8> {
+  var packet = copy opening.bytes
   for part in parts {
     match part {
       :fragment(index) => packet.extend(fragments[index])
@@ -306,8 +304,39 @@ test "a jumble becomes at most one line, which a second relay leaves as it is" (
     }
   }
 
-  line = relayed(packet, limit) else return
+  packet
+}
+
+test "a jumble becomes at most one line, which a second relay leaves as it is" (
+  opening: OpeningIndex,
+  parts: List<Part>,
+  limit: u8,
+) {
+  line = relayed(jumble(openings[opening], parts), limit) else return
   expect line.char_list().all(char => Int(char) is not 0..=0x1f | 0x7f..=0x9f | 0x2028 | 0x2029)
   expect mixlog.parse(line, now, 0).style is :rfc5424
   expect relayed(line, limit, 0, 600) == line
+}
+
+test "leaving out a zone that's the collector's changes nothing but the mark" (
+  sent: ArrivalSecond,
+  offset: Offset,
+  earlier: Inferred,
+  parts: List<Part>,
+) {
+  local = time.format(Moment.from_seconds(sent)).trim_suffix("Z")
+  sign = if offset < 0 { "-" } else { "+" }
+  zone = "{sign}{(offset.abs() / 60).zero_pad(2)}:{(offset.abs() % 60).zero_pad(2)}"
+  marked = "h p 1 m [a]{marks_element(names_of(earlier))}"
+  starts: List<Text> = ["", "<14>", "<14>1 "]
+  headers: List<Text> = ["", "h ", "h p: ", "h p 1 ", "h p 1 m - ", marked, "{marked} "]
+  for start in starts {
+    for rest in headers {
+      zoned = jumble("{start}{local}{zone} {rest}", parts)
+      bare = jumble("{start}{local} {rest}", parts)
+      var expected = mixlog.parse(zoned, now, 0)
+      expected.inferred.offset = true
+      expect mixlog.parse(bare, now, offset) == expected
+    }
+  }
 }
