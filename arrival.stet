@@ -97,7 +97,7 @@ fn Arrival.distance(self, stamp: Stamp) -> Int { (stamp.unix_micros() - @time).a
 pub spec fn Arrival.fills_in(self, given: said.Time, stamp: Stamp) -> Bool {
   opaque
 
-  claim if given == said.in_full(stamp) { result }
+  claim if given.or_offset(@offset) == said.in_full(stamp) { result }
 
   offset = Offset.of(given.offset else @offset) else return false
   sent = Yearless { month: given.month, day: given.day, wall: given.wall, offset }

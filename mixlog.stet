@@ -57,7 +57,7 @@ export fn parse(packet: [u8], arrival_micros: Int, offset_minutes: Int) -> Messa
 
   arrival = Arrival { time, offset }
   if read_priority(bytes) is some((priority, rest)) {
-    return modern.parse(priority, rest) else parse_older(priority, rest, arrival)
+    return modern.parse(priority, rest, offset) else parse_older(priority, rest, arrival)
   }
 
   var found = parse_older(default_priority, bytes, arrival)

@@ -3,14 +3,15 @@
 import ./message { Message, Priority, Element, Field, Inferred }
 import ./parts
 import ./said
-import ./stamp { Stamp }
+import ./stamp { Stamp, Offset }
 
 const name_bytes = ascii_set_where(c => message.is_in_name(c))
 const quote_or_backslash = ascii_set("\"\\")
 
 // Reads what follows the priority, or returns none unless that begins with version 1 and a time. If
-// a later part is malformed, the parts before it are kept, and the text begins there.
-pub fn parse(priority: Priority, bytes: [u8]) -> Message? {
+// a later part is malformed, the parts before it are kept, and the text begins there. A time with
+// no zone gets `default_offset`.
+pub fn parse(priority: Priority, bytes: [u8], default_offset: Offset) -> Message? {
   claim (result is none) == (said.modern_time(bytes) is none)
   claim if result is some(found) {
     found.style is :rfc5424 and found.facility * 8 + found.severity == priority
@@ -18,7 +19,7 @@ pub fn parse(priority: Priority, bytes: [u8]) -> Message? {
 
   claim if result is some(found) and said.modern_time(bytes) is some(word) {
     if found.time is some(sent) {
-      said.rfc3339(word) == said.in_full(sent)
+      said.rfc3339(word) is some(given) and given.or_offset(default_offset) == said.in_full(sent)
     } else {
       said.rfc3339(word) is none
     }
@@ -29,8 +30,22 @@ pub fn parse(priority: Priority, bytes: [u8]) -> Message? {
   }
 
   (word, after_time) = (try bytes.strip_prefix("1 ")).cut(' ')
-  time: Stamp? = if word is ['-'] { none } else { try stamp.read_rfc3339(word) }
-  var found = Message.new(:rfc5424, priority, time), rest = after_time else []
+  rest = after_time else []
+  if word is ['-'] { return read_parts(priority, none, rest) }
+
+  (time, lacks_zone) = try stamp.read_rfc3339(word, default_offset)
+  var found = read_parts(priority, time, rest)
+  if lacks_zone { found.inferred.offset = true }
+  found
+}
+
+// Reads what follows the time.
+fn read_parts(priority: Priority, time: Stamp?, bytes: [u8]) -> Message {
+  claim result.style is :rfc5424 and result.facility * 8 + result.severity == priority
+  claim result.time == time
+  claim parts.account_for_modern(result, bytes, false)
+
+  var found = Message.new(:rfc5424, priority, time), rest = bytes
 
   (found.host, rest) = header_word(rest, message.max_host) else return broken_at(found, rest)
   (found.program, rest) = header_word(rest, message.max_program) else return broken_at(found, rest)

@@ -1,4 +1,4 @@
-fn parsed(text: Str) -> Message { parse(13, text) else panic("it wasn't recognized") }
+fn parsed(text: Str) -> Message { parse(13, text, 60) else panic("it wasn't recognized") }
 
 fn fields_of(found: Message) -> List<Text> {
   found.elements.flat_map(
@@ -9,7 +9,7 @@ fn fields_of(found: Message) -> List<Text> {
 test "the header is separated from the text" {
   found =
     parsed("1 2003-10-11T22:14:15.003Z mymachine.example.com su 77 ID47 - \u{feff}'su root' failed")
-  expect found.time == stamp.read_rfc3339("2003-10-11T22:14:15.003Z")
+  expect found.time == stamp.read_rfc3339("2003-10-11T22:14:15.003Z", 0)?.0
   expect found.host == "mymachine.example.com" and found.program == "su"
   expect found.process_id == "77" and found.message_id == "ID47"
   expect found.has_bom and found.text == "'su root' failed".bytes
@@ -102,15 +102,16 @@ test "a name can't hold a line break" {
 
 test "a name may have just the bytes that RFC 5424 allows" {
   byte = u8(each(0..256))
-  in_host = parse(13, concat(["1 - a", [byte], "b p - - - hi"]))?.host.size == 3
+  in_host = parse(13, concat(["1 - a", [byte], "b p - - - hi"]), 60)?.host.size == 3
   expect in_host == (33 <= byte <= 126)
 
-  in_name = parse(13, concat(["1 - h p - - [e a", [byte], `b="v"] hi`]))?.elements.size == 1
+  in_name = parse(13, concat(["1 - h p - - [e a", [byte], `b="v"] hi`]), 60)?.elements.size == 1
   expect in_name == (33 <= byte <= 126 and not `=]"`.bytes.has(byte))
 }
 
 test "other text isn't taken for this style" {
-  expect parse(13, each("", "1", "1 apple fell", "2 - - - - - -", "1 2003-10-11 h p - - -")) is none
+  expect parse(13, each("", "1", "1 apple fell", "2 - - - - - -", "1 2003-10-11 h p - - -"), 60)
+    is none
 }
 
 test "an earlier relay's marks are read as marks" {

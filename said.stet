@@ -24,6 +24,10 @@ pub spec fn after_priority(bytes: [u8]) -> [u8] {
 // The parts of a time that the sender gave.
 pub spec data Time { year: Int?, month: time.Month, day: time.Day, wall: WallTime, offset: Int? }
 
+pub spec fn Time.or_offset(self, offset: Int) -> Time {
+  Time { ..self, offset: @offset else offset }
+}
+
 // What a sender gives if it leaves out no part of the stamp.
 pub spec fn in_full(stamp: Stamp) -> Time {
   Time {

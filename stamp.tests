@@ -6,7 +6,7 @@ fn written(stamp: Stamp) -> Text {
   out
 }
 
-fn rewritten(word: Str) -> Text? { written(try read_rfc3339(word)) }
+fn rewritten(word: Str) -> Text? { written((try read_rfc3339(word, 60)).0) }
 
 test rewritten {
   "1985-04-12T23:20:50.52Z"             => "1985-04-12T23:20:50.520Z"
@@ -14,6 +14,7 @@ test rewritten {
   "2003-08-24T05:14:15.123456789+05:45" => "2003-08-24T05:14:15.123456+05:45"
   "2003-08-24t05:14:15.000z"            => "2003-08-24T05:14:15Z"
   "2003-08-24T05:14:15+00:00"           => "2003-08-24T05:14:15Z"
+  "2003-08-24T05:14:15"                 => "2003-08-24T05:14:15+01:00"
   "0000-01-01T00:00:00+23:59"           => "0000-01-01T00:00:00+23:59"
   "2024-02-29T00:00:00-00:30"           => "2024-02-29T00:00:00-00:30"
 }
@@ -22,7 +23,12 @@ test "a time that's incomplete or doesn't exist isn't read" {
   word = each(
     "",
     "2003-08-24",
-    "2003-08-24T05:14:15",
+    "2003-08-24T05:14",
+    "2003-08-24T05:14:15.",
+    "2003-08-24T05:14:15:",
+    "2003-08-24T05:14:15+01",
+    "2023-02-29T05:14:15",
+    "2016-12-31T23:59:60",
     "2003-08-24T05:14:15.Z",
     "2023-02-29T05:14:15Z",
     "2003-08-24T24:00:00Z",
@@ -33,11 +39,11 @@ test "a time that's incomplete or doesn't exist isn't read" {
     "2003-08-24T05:14:15Zx",
     "2003-08-24T+5:14:15Z",
   )
-  expect read_rfc3339(word) is none
+  expect read_rfc3339(word, 60) is none
 }
 
 test "a written time reads back the same" (stamp: Stamp) {
-  expect read_rfc3339(written(stamp)) == stamp
+  expect read_rfc3339(written(stamp), 60) == (stamp, false)
 }
 
 test "the standard library finds the same instant in a written time" (stamp: Stamp) {

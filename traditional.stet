@@ -60,7 +60,9 @@ fn read_time(bytes: [u8], arrival: Arrival) -> (Stamp, Inferred, [u8])? {
   }
 
   (word, after_word) = next_word(bytes)
-  if stamp.read_rfc3339(word) is some(exact) { return (exact, Inferred {}, after_word) }
+  if stamp.read_rfc3339(word, arrival.offset) is some((dated, lacks_zone)) {
+    return (dated, Inferred { offset: lacks_zone }, after_word)
+  }
 
   month = try read_month(word)
   (day_word, after_day) = next_word(after_word)

@@ -95,6 +95,11 @@ test "a year or a zone may end the message, but needs a space before it" {
   expect parts_of(word) is none and parts_of("\t{word}") is none
 }
 
+test "only a time with a month's name goes on with a year or a zone" {
+  (zone, word) = (each("", "Z"), each("2025", "UTC"))
+  expect parse(13, "2003-10-11T22:14:15{zone} {word} su: hi", today)?.host == word
+}
+
 test "the last year that counts goes by the arrival's year in UTC" {
   // This is 2027-01-01T00:00:00Z.
   (new_year, offset) = (1_798_761_600_000_000, each(-600, 0, 600))
