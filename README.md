@@ -47,6 +47,24 @@ int main(void) {
 - There's no result if the message is `empty`, if the arrival time is outside the years 1970 to 9999, if the offset is a day or more, or if there's `no_room` for the header and the marks.
 - There's no state, so any thread may call. A typical rewrite takes under a microsecond. Time and memory grow with the message, and not with the limit: 16 MB of tiny elements takes up to about 500 MB. Running out of memory aborts the process, unless the call is inside `mixlog_TRY`.
 
+## The times that it reads
+- RFC 3339, in either style. The zone may be missing, as in `2003-10-11T22:14:15`.
+- In a traditional message, `Oct 11 22:14:15` or `Oct 11 2003 22:14:15`, with or without a fraction. It may go on with a year, a zone, or one of each in either order, as in `Oct 11 22:14:15 PDT 2003`. Each is a whole word, after one or more spaces. A final colon is optional, and always ends the time.
+
+A year after the time of day is four digits, from 1970 to one more than the arrival's year in UTC. It counts only if no year came before. A zone is one of these, in capitals, and its name is never written:
+
+| Zone | Hours from UTC |
+|-|-|
+| UTC, GMT | 0 |
+| CET, CEST | +1, +2 |
+| EET, EEST | +2, +3 |
+| JST | +9 |
+| EST, EDT | -5, -4 |
+| CDT | -5 |
+| MST, MDT | -7, -6 |
+| PST, PDT | -8, -7 |
+| CST, IST, BST | Each names several zones, so it gets your offset and the `offset` mark |
+
 ## What it writes
 The marks are the first element of the structured data, and are left out if nothing was inferred.
 
@@ -55,7 +73,7 @@ The marks are the first element of the structured data, and are left out if noth
 | `priority` | There was none, so it's 13 (user.notice) |
 | `time` | None could be read, so it's the arrival time, and all that follows the priority is text |
 | `year` | It's the one that puts the message nearest its arrival |
-| `offset` | The time had no zone, so it has the offset that you gave |
+| `offset` | The time had no zone, or a name that several zones share, so it has the offset that you gave |
 | `host` | No `program:` followed it, so it may be the first word of the text |
 | `layout` | An RFC 5424 header broke off, so the text begins at the part that couldn't be read |
 
@@ -63,13 +81,25 @@ A control character, or a byte that isn't UTF-8, is written in octal, as in `#01
 
 A line that's too long loses the end of its free text. If it's too long with no text at all, it also loses whole structured fields, last first. NOTES.md has the smaller rules.
 
+## Limits
+- A zone that isn't listed isn't known. `22:14:15 AEST: hi` gets your offset, with its mark, and a program called `AEST`.
+- A host or a first word that looks like a year or a listed zone is taken as one, with no mark. So `Oct 11 22:14:15 2000 packets dropped` is filed in the year 2000.
+- A host that a program follows isn't marked, so "Starting backup: done" from a sender that gives neither is read as both.
+- A leap second counts as no time, so the message gets its arrival time, and its header is text.
+- Only the exact element that this library writes counts as an earlier relay's marks. One that another program has altered, such as by reordering its names, is an ordinary element, and can be dropped.
+- The marks use 32473, the enterprise number for examples, which other software may use too.
+- A character is a code point, so a cut may take the combining accent off a letter, or leave half of a flag.
+- A sender's `#` isn't escaped, so its own `#012` looks like a line feed.
+- Broken structured data is plain text, so a cut may fall inside one of its fields, or its `\"`.
+- Only the caller is told that a line was shortened. A later reader can't tell it from a whole one.
+
 ## What's proved
 For every message, arrival time, offset and limit, a call ends, and doesn't panic, given enough memory.
 
 Of what `mixlog_parse` gives, which is also what `mixlog_rewrite` writes:
 - It refuses an empty message, and an arrival time or an offset that's out of range, each with the right reason. It refuses nothing else.
-- The style is told by the rules in NOTES.md. The priority, and each part of the time that the sender gave, are the sender's.
-- A missing year is the nearest to the arrival of all those from 0 to 9999 that have that day, and the earlier in a tie. A missing offset is yours, a missing time is the arrival, and a missing priority is 13.
+- The style is told by the rules in NOTES.md. The priority, and each part of the time that the sender gave, are the sender's. That covers a year or a zone in each of the forms above.
+- A missing year is the nearest to the arrival of all those from 0 to 9999 that have that day, at the time's own offset, and the earlier in a tie. A missing offset, or that of CST, IST or BST, is yours, a missing time is the arrival, and a missing priority is 13.
 - Each of those four guesses sets its mark. So does a traditional host that no program follows, and an RFC 5424 header that isn't read to its end. There are no other marks, apart from an earlier relay's.
 - An RFC 5424 host, program, process ID and message ID are all read, up to the first that the RFC doesn't allow.
 - If the structured data is read to its end, each element that's exactly an earlier relay's marks sets them, wherever it stands.
