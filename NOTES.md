@@ -1,7 +1,7 @@
 # Notes
 
 ## Open questions
-None.
+- **Should an altered marks element be dropped whole?** Fields go last first, so `[a][inferred@32473 parts="year" more="1"]` can be cut to end in exact marks, which a second relay then moves to the front or merges. That's an exception to rule 8. Dropping the element whole would close it, but would change today's lines, and lose a field that fits.
 
 ## Rules that must always hold
 1. One message never becomes two lines, whatever line breaks it contains.

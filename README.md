@@ -86,7 +86,7 @@ A line that's too long loses the end of its free text. If it's too long with no 
 - A host or a first word that looks like a year or a listed zone is taken as one, with no mark. So `Oct 11 22:14:15 2000 packets dropped` is filed in the year 2000.
 - A host that a program follows isn't marked, so "Starting backup: done" from a sender that gives neither is read as both.
 - A leap second counts as no time, so the message gets its arrival time, and its header is text.
-- Only the exact element that this library writes counts as an earlier relay's marks. One that another program has altered, such as by reordering its names, is an ordinary element, and can be dropped.
+- Only the exact element that this library writes counts as an earlier relay's marks. One that another program has altered, such as by reordering its names, is an ordinary element. It can be dropped, or follow new marks with the same name. If dropping an added field makes it exact again, a second relay reads it as marks, and writes those first.
 - The marks use 32473, the enterprise number for examples, which other software may use too.
 - A character is a code point, so a cut may take the combining accent off a letter, or leave half of a flag.
 - A sender's `#` isn't escaped, so its own `#012` looks like a line feed.
@@ -118,5 +118,5 @@ The claims judge the code by plain definitions that don't call it, and are only 
 ## What's only tested
 - Where a traditional host and program end and the text begins, and that well-formed structured data is taken apart, including the longest names and the bytes that they may have. The proofs would allow a reader that gave up early on those, and kept the rest as text. Nor can they know what a sender meant: "Starting backup: done" is read as a host and a program, with no mark.
 - That an earlier relay's marks are kept if the structured data breaks off after them.
-- That format.stet's spelling is RFC 5424's, by the examples in the RFC, and that a second relay leaves a line as it is.
+- That format.stet's spelling is RFC 5424's, by the examples in the RFC, and that a second relay leaves a line as it is, apart from the altered marks under Limits.
 - The C side: the collector, calls from several threads, and messages of 16 MB. No proof limits how long a call takes.
