@@ -1,7 +1,7 @@
 # Notes
 
 ## Open questions
-- **Should an altered marks element be dropped whole?** Fields go last first, so `[a][inferred@32473 parts="year" more="1"]` can be cut to end in exact marks, which a second relay then moves to the front or merges. That's an exception to rule 8. Dropping the element whole would close it, but would change today's lines, and lose a field that fits.
+- **Is a lone colon a separator if no host stands directly before it?** It's taken as text in `core1: Jan  5 23:59:01 : %SYS-5-RELOAD: now`, where only a program is looked for after the time, and in `Jan  5 23:59:01 - : su: hi`, where the dash isn't a host. Nothing is lost, but neither gets a program.
 
 ## Rules that must always hold
 1. One message never becomes two lines, whatever line breaks it contains.
@@ -11,7 +11,9 @@
 5. A missing year is the one that puts the message nearest its arrival, even across New Year's Eve.
 6. A guess never passes for something that the sender said, within the limits that README.md gives. A year or an offset that the sender gave, in a form that's read, is the one in the line, and one that was filled in is always marked.
 7. No message, however broken, crashes or hangs the collector.
-8. A second relay leaves a line as it is.
+8. A second relay leaves a line as it is. The one exception is an altered marks element: `[a][inferred@32473 parts="year" more="1"]` can be cut to end in exact marks, which a second relay then moves to the front or merges.
+9. A time that its sender flagged with `*` or `.` never goes out without the `clock` mark, at any limit and through any number of relays. No other time gets that mark, unless an earlier relay set it.
+10. Nothing before the time is lost from a message that fits, apart from separators.
 
 ## Other rules
 - Line feeds, carriage returns and zero bytes at the end of a message are framing, and are dropped. A message with nothing else is empty.
@@ -23,8 +25,11 @@
 - February 29 with no year goes to the nearest leap year, even if that's years ahead.
 - A time keeps its sender's offset. Its fraction is cut to microseconds, and written with 0, 3 or 6 digits.
 - After a traditional time, `name:` and a space, or `name[id]:`, is the program. One word before that is the host, so "Starting backup: done" from a sender that gives neither is read as both. A host that a program follows is never marked.
-- A lone `-` is never a name. In `- su[-]: hi` it means that there's no host and no process ID. In any other place in a traditional message, it's text.
-- Only RFC 5424 messages have structured fields. Brackets in any other are text.
+- A lone `-` is never a name. In `- su[-]: hi` it means that there's no host and no process ID. In any other place in a traditional message, it's text, so a message that begins `-: Jan  5 23:59:01` has no time.
+- Before the time, a host that ends in `::` still needs its own colon, as in `2001:db8:::`.
+- The `id` in `name[id]:` may be empty or a dash, with or without a time before it. There's then no process ID.
+- A `*` or `.` before something that isn't a time sets no mark.
+- Structured fields are read only from RFC 5424 messages. Brackets in any other are text. A `device@32473` that arrives in one is an ordinary element.
 - A name that's too long for RFC 5424 isn't shortened. The text begins there instead.
 - Repeated elements and fields are kept, in order. In a value, a bare `]` or a stray `\` is accepted, and escaped when it's written.
 - Fields go whole, last first, and the room that this frees isn't given back to the text. If the header and the marks don't fit, there's no line.
