@@ -273,3 +273,22 @@ test "the mark for a missing zone is merged with an earlier relay's marks" {
     `<30>1 2027-01-05T23:59:01+01:00 web1 - - - [inferred@32473 parts="year,offset,host"][a b="c"] hi`,
   )
 }
+
+test "the year may come first, and no second year is then read" {
+  expect_line(
+    "<189>2025 Jan  5 23:59:01 2026 su: hi",
+    `<189>1 2025-01-05T23:59:01+01:00 2026 su - - [inferred@32473 parts="offset"] hi`,
+  )
+  expect_line(
+    "<189>2025 Jan  5 23:59:01 UTC 2026 su: hi",
+    "<189>1 2025-01-05T23:59:01Z 2026 su - - - hi",
+  )
+}
+
+test "an RFC 3339 time may have a final colon, but only in a traditional message" {
+  expect_line(
+    "<166>2027-01-05T23:59:01Z: %ASA-6-302013: Built",
+    "<166>1 2027-01-05T23:59:01Z - %ASA-6-302013 - - - Built",
+  )
+  expect style_of("<166>1 2027-01-05T23:59:01Z: h p - - - hi") is :unrecognized
+}

@@ -71,22 +71,41 @@ pub spec fn lacks_zone(word: [u8]) -> Bool { rfc3339(word) is some(given) and gi
 pub spec fn traditional_time(bytes: [u8], arrival_micros: Int) -> (Time, [u8])? {
   opaque
   (first, after_first) = first_word(bytes)
-  if rfc3339(first) is some(exact) { return (exact, after_first) }
+  if rfc3339(first.strip_suffix(":") else first) is some(exact) { return (exact, after_first) }
 
-  (second, after_second) = first_word(after_first)
-  (third, after_third) = first_word(after_second)
-  month = try month_named(first)
-  day = try number(second, 31)
-  early_year = if third.size == 4 { third.parse_digits(10) } else { none }
-  (wall, after_clock) = try clock(if early_year is none { after_second } else { after_third })
+  (early_year, month, day, after_date) = try calendar_date(first, after_first, arrival_micros)
+  (wall, after_clock) = try clock(after_date)
   (year, offset, after_time) = year_and_zone(after_clock, early_year, arrival_micros)
 
   // The year 2000 has every day that any year has.
-  if second.size > 2 or not calendar.exists(year else 2000, month, day) { return none }
+  if not calendar.exists(year else 2000, month, day) { return none }
 
   rest = after_time.strip_prefix(":") else after_time
   if rest is not [] | [' ', ..] { return none }
   (Time { year, month, day, wall, offset }, rest)
+}
+
+// Returns any year, the month and the day that begin with the word `first`, and what follows them.
+pub spec fn calendar_date(
+  first: [u8],
+  after_first: [u8],
+  arrival_micros: Int,
+) -> (Int?, time.Month, time.Day, [u8])? {
+  opaque
+  (second, after_second) = first_word(after_first)
+  (third, after_third) = first_word(after_second)
+  if year_in_range(first, arrival_micros) is some(year) {
+    return (year, try month_named(second), try day_numbered(third), after_third)
+  }
+
+  year = if third.size == 4 { third.parse_digits(10) } else { none }
+  rest = if year is none { after_second } else { after_third }
+  (year, try month_named(first), try day_numbered(second), rest)
+}
+
+spec fn day_numbered(word: [u8]) -> time.Day? {
+  day = try number(word, 31)
+  if word.size <= 2 and day >= 1 { day } else { none }
 }
 
 // The bytes are those after a time of day, and `early_year` is any that came before it. Returns the
@@ -100,12 +119,12 @@ pub spec fn year_and_zone(
   (first, after_first) = further_word(bytes)
   (second, after_second) = further_word(after_first)
   if early_year is none {
-    if late_year(first, arrival_micros) is some(year) {
+    if year_in_range(first, arrival_micros) is some(year) {
       if is_zone_name(second) { return (year, offset_named(second), after_second) }
       return (year, none, after_first)
     }
 
-    if is_zone_name(first) and late_year(second, arrival_micros) is some(year) {
+    if is_zone_name(first) and year_in_range(second, arrival_micros) is some(year) {
       return (year, offset_named(first), after_second)
     }
   }
@@ -123,7 +142,7 @@ pub spec fn further_word(bytes: [u8]) -> ([u8], [u8]) {
   (start[..size], start[size..])
 }
 
-pub spec fn late_year(word: [u8], arrival_micros: Int) -> Int? {
+pub spec fn year_in_range(word: [u8], arrival_micros: Int) -> Int? {
   opaque
   year = try number(word, calendar.year_at(arrival_micros) + 1)
   if word.size == 4 and year >= 1970 { year } else { none }

@@ -60,19 +60,13 @@ fn read_time(bytes: [u8], arrival: Arrival) -> (Stamp, Inferred, [u8])? {
   }
 
   (word, after_word) = next_word(bytes)
-  if stamp.read_rfc3339(word, arrival.offset) is some((dated, lacks_zone)) {
+  without_colon = word.strip_suffix(":") else word
+  if stamp.read_rfc3339(without_colon, arrival.offset) is some((dated, lacks_zone)) {
     return (dated, Inferred { offset: lacks_zone }, after_word)
   }
 
-  month = try read_month(word)
-  (day_word, after_day) = next_word(after_word)
-  if day_word.size > 2 { return none }
-  day = try time.Day.of(try day_word.parse_digits(10))
-
-  (year_word, after_year) = next_word(after_day)
-  early_year = four_digits(year_word)
-  (wall, after_wall) =
-    try stamp.read_wall_time(if early_year is none { after_day } else { after_year })
+  (early_year, month, day, after_date) = try read_date(word, after_word, arrival)
+  (wall, after_wall) = try stamp.read_wall_time(after_date)
   (year, given_offset, after_time) = read_year_and_zone(after_wall, early_year, arrival)
 
   // Some routers put a colon after the time.
@@ -88,6 +82,34 @@ fn read_time(bytes: [u8], arrival: Arrival) -> (Stamp, Inferred, [u8])? {
   (sent, Inferred { year: year is none, offset: given_offset is none }, rest)
 }
 
+// Reads "Oct 11", "Oct 11 2003" or "2003 Oct 11", given its first word and what follows that.
+fn read_date(
+  first: [u8],
+  after_first: [u8],
+  arrival: Arrival,
+) -> (Int?, time.Month, time.Day, [u8])? {
+  claim result == said.calendar_date(first, after_first, arrival.time)
+
+  first_year = likely_year(first, arrival)
+  (month_word, after_month) = if first_year is none {
+    (first, after_first)
+  } else {
+    next_word(after_first)
+  }
+
+  month = try read_month(month_word)
+  (day_word, after_day) = next_word(after_month)
+  if day_word.size > 2 { return none }
+  day = try time.Day.of(try day_word.parse_digits(10))
+
+  (year_word, after_year) = next_word(after_day)
+  if first_year is none and four_digits(year_word) is some(year) {
+    return (year, month, day, after_year)
+  }
+
+  (first_year, month, day, after_day)
+}
+
 // Reads what may follow a time of day: a year, a zone, or one of each in either order. Returns the
 // sender's year, which is `early_year` if one came before the time of day, and the sender's offset.
 fn read_year_and_zone(bytes: [u8], early_year: Int?, arrival: Arrival) -> (Int?, Offset?, [u8]) {
@@ -100,16 +122,20 @@ fn read_year_and_zone(bytes: [u8], early_year: Int?, arrival: Arrival) -> (Int?,
   (year, zone.offset, rest)
 }
 
-// Reads a year unless one is `known`. A number that's out of range is likelier to be a host.
+// Reads a year unless one is `known`.
 fn read_late_year(bytes: [u8], known: Int?, arrival: Arrival) -> (Int?, [u8]) {
   if known is not none { return (known, bytes) }
 
   (word, rest) = further_word(bytes)
-  if four_digits(word) is some(year) and 1970 <= year <= arrival.date().year + 1 {
-    return (year, rest)
-  }
+  if likely_year(word, arrival) is some(year) { (year, rest) } else { (none, bytes) }
+}
 
-  (none, bytes)
+// At either end of a time, a number that's out of range is likelier to be a host or text.
+fn likely_year(word: [u8], arrival: Arrival) -> Int? {
+  claim result == said.year_in_range(word, arrival.time)
+
+  year = try four_digits(word)
+  if 1970 <= year <= arrival.date().year + 1 { year } else { none }
 }
 
 fn four_digits(word: [u8]) -> Int? {

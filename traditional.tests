@@ -12,24 +12,36 @@ fn time_of(text: Str) -> Text? {
 }
 
 test time_of {
-  "Oct 11 22:14:15"           => "2026-10-11T22:14:15+01:00 year offset"
-  "Jan  5 01:02:03"           => "2027-01-05T01:02:03+01:00 year offset"
-  "Jan 5 01:02:03"            => "2027-01-05T01:02:03+01:00 year offset"
-  " JAN 05 01:02:03.25:"      => "2027-01-05T01:02:03.250+01:00 year offset"
-  "Oct 11 2003 22:14:15"      => "2003-10-11T22:14:15+01:00 offset"
-  "2003-10-11T22:14:15-07:00" => "2003-10-11T22:14:15-07:00"
-  "Oct 11 2003 22:14:15 EDT:" => "2003-10-11T22:14:15-04:00"
-  "Oct 11 22:14:15.5 2003:"   => "2003-10-11T22:14:15.500+01:00 offset"
-  "Feb 29 01:02:03 BST 2024"  => "2024-02-29T01:02:03+01:00 offset"
-  "Feb 29 01:02:03 UTC 2027"  => none
-  "Feb 30 01:02:03"           => none
-  "Feb 29 2027 01:02:03"      => none
-  "Jan 0 01:02:03"            => none
-  "Jan 005 01:02:03"          => none
-  "Jan 5 24:00:00"            => none
-  "Jan 5 01:02:034"           => none
-  "Jan 5 01:02"               => none
-  "Janet 5 01:02:03"          => none
+  "Oct 11 22:14:15"            => "2026-10-11T22:14:15+01:00 year offset"
+  "Jan  5 01:02:03"            => "2027-01-05T01:02:03+01:00 year offset"
+  "Jan 5 01:02:03"             => "2027-01-05T01:02:03+01:00 year offset"
+  " JAN 05 01:02:03.25:"       => "2027-01-05T01:02:03.250+01:00 year offset"
+  "Oct 11 2003 22:14:15"       => "2003-10-11T22:14:15+01:00 offset"
+  "2003-10-11T22:14:15-07:00"  => "2003-10-11T22:14:15-07:00"
+  "Oct 11 2003 22:14:15 EDT:"  => "2003-10-11T22:14:15-04:00"
+  "Oct 11 22:14:15.5 2003:"    => "2003-10-11T22:14:15.500+01:00 offset"
+  "Feb 29 01:02:03 BST 2024"   => "2024-02-29T01:02:03+01:00 offset"
+  "1970 Jan  5 01:02:03"       => "1970-01-05T01:02:03+01:00 offset"
+  "2028  Feb 29 01:02:03 JST:" => "2028-02-29T01:02:03+09:00"
+  "2003-10-11T22:14:15-07:00:" => "2003-10-11T22:14:15-07:00"
+  "2003-10-11T22:14:15:"       => "2003-10-11T22:14:15+01:00 offset"
+  "2003-10-11T22:14:15Z::"     => none
+  "2003-10-11T22:14:15Z:x"     => none
+  "2003 2003-10-11T22:14:15Z"  => none
+  "1969 Jan 5 01:02:03"        => none
+  "2029 Jan 5 01:02:03"        => none
+  "02027 Jan 5 01:02:03"       => none
+  "2027 Feb 29 01:02:03"       => none
+  "2025 Jan 5 2026 01:02:03"   => none
+  "Feb 29 01:02:03 UTC 2027"   => none
+  "Feb 30 01:02:03"            => none
+  "Feb 29 2027 01:02:03"       => none
+  "Jan 0 01:02:03"             => none
+  "Jan 005 01:02:03"           => none
+  "Jan 5 24:00:00"             => none
+  "Jan 5 01:02:034"            => none
+  "Jan 5 01:02"                => none
+  "Janet 5 01:02:03"           => none
 }
 
 test "each month's name gives its number" {
