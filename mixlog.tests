@@ -292,3 +292,14 @@ test "an RFC 3339 time may have a final colon, but only in a traditional message
   )
   expect style_of("<166>1 2027-01-05T23:59:01Z: h p - - - hi") is :unrecognized
 }
+
+test "a firewall may put a lone colon before its program" {
+  expect_line(
+    "<166>Jan 05 2027 23:59:01 fw1 : %ASA-6-302013: Built",
+    `<166>1 2027-01-05T23:59:01+01:00 fw1 %ASA-6-302013 - - [inferred@32473 parts="offset"] Built`,
+  )
+  expect_line(
+    "<166>Jan 05 2027 23:59:01 fw1 : link up",
+    `<166>1 2027-01-05T23:59:01+01:00 fw1 - - - [inferred@32473 parts="offset,host"] : link up`,
+  )
+}

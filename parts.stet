@@ -30,7 +30,10 @@ pub spec fn account_for_traditional(found: Message, bytes: [u8]) -> Bool {
   start = bytes.trim_start_chars(" ")
   has_dash_for_host = found.host.size == 0 and found.program.size > 0 and start.starts_with("- ")
   rest = start.strip_prefix(if has_dash_for_host { "-" } else { found.host }) else return false
-  after_tag(rest.trim_start_chars(" "), found.program, found.process_id) == text_of(found)
+  next = rest.trim_start_chars(" ")
+  has_lone_colon = found.host.size > 0 and found.program.size > 0 and next.starts_with(": ")
+  at_tag = if has_lone_colon { next[2..].trim_start_chars(" ") } else { next }
+  after_tag(at_tag, found.program, found.process_id) == text_of(found)
     and found.message_id.size == 0
     and found.elements.size == 0
 }

@@ -34,7 +34,7 @@ pub fn parse(priority: Priority, bytes: [u8], arrival: Arrival) -> Message? {
   // A message from the local machine has no host, and goes straight to its tag.
   if read_tag(rest) is none and read_host(rest) is some((host, after_host)) {
     found.host = host
-    rest = after_host
+    rest = skip_separator(after_host)
   }
 
   tag = read_tag(rest) else {
@@ -205,6 +205,12 @@ fn read_host(bytes: [u8]) -> (Str, [u8])? {
   // Before a tag, a dash says that there's no host. Otherwise it begins the text.
   if host is ['-'] and read_tag(skip_spaces(rest)) is none { return none }
   (message.empty_if_dash(host.as_str()), skip_spaces(rest))
+}
+
+// Some firewalls put a lone colon between the host and the tag. With no tag, it begins the text.
+fn skip_separator(bytes: [u8]) -> [u8] {
+  rest = skip_spaces(bytes.strip_prefix(": ") else return bytes)
+  if read_tag(rest) is none { bytes } else { rest }
 }
 
 data Tag { program: Str, process_id: Str, text: [u8] }

@@ -81,6 +81,15 @@ test parts_of {
   ""                                => "|||"
 }
 
+test "a lone colon is a separator only between a host and a program" {
+  expect parts_of(" h{each(" : ", "   :  ")}su[7]: hi") == "h|su|7|hi"
+
+  text = each(":", ": link up", ":su: hi", ": : su: hi", ":: su: hi")
+  expect parts_of(" h {text}") == "h?|||{text}"
+  expect parts_of(" : su: hi") == "|||: su: hi"
+  expect parts_of(" - : su: hi") == "|||- : su: hi"
+}
+
 test "only a whole word is a year or a zone" {
   word = each("1969", "2029", "02025", "202", "2025x", "2001::", "utc", "UTC2", "UTC::", "AEST")
   expect parts_of(" {word} su: hi") == "{word}|su||hi"
