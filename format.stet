@@ -100,6 +100,7 @@ pub spec fn has_marks(inferred: Inferred) -> Bool {
     or inferred.offset
     or inferred.host
     or inferred.layout
+    or inferred.clock
 }
 
 pub spec fn marks(inferred: Inferred) -> [u8] {
@@ -115,6 +116,7 @@ pub spec fn mark_names(inferred: Inferred) -> [u8] {
     + mark(inferred.offset, "offset")
     + mark(inferred.host, "host")
     + mark(inferred.layout, "layout")
+    + mark(inferred.clock, "clock")
   names.strip_prefix(",") else []
 }
 

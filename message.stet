@@ -43,7 +43,7 @@ pub data Field { name: Str, value: List<u8> } where is_name(name)
 // A group of structured fields, such as [origin ip="192.0.2.1"].
 pub data Element { id: Str, fields: List<Field> } where is_name(id)
 
-// Marks what the sender didn't say.
+// Marks what the sender didn't say, or didn't vouch for.
 pub data Inferred {
   // There was no priority, so it's user.notice, as RFC 3164 says.
   priority: Bool = false,
@@ -57,6 +57,8 @@ pub data Inferred {
   host: Bool = false,
   // An RFC 5424 header broke off, so the text begins at the first part that couldn't be read.
   layout: Bool = false,
+  // The sender put a `*` or `.` before its time, so its clock isn't set or synchronized.
+  clock: Bool = false,
 }
 
 // A line carries its marks as [inferred@32473 parts="year,offset"].
@@ -81,6 +83,7 @@ pub fn Inferred.names(self) -> Text {
   add_name(edit out, "offset", @offset)
   add_name(edit out, "host", @host)
   add_name(edit out, "layout", @layout)
+  add_name(edit out, "clock", @clock)
   out
 }
 
@@ -102,6 +105,7 @@ fn Element.marks(self) -> Inferred? {
     offset: names.has("offset"),
     host: names.has("host"),
     layout: names.has("layout"),
+    clock: names.has("clock"),
   }
 
   prove every sent: Inferred {
@@ -126,6 +130,7 @@ pub fn marks_in(elements: [Element]) -> Inferred {
     offset: all.any(marks => marks.offset),
     host: all.any(marks => marks.host),
     layout: all.any(marks => marks.layout),
+    clock: all.any(marks => marks.clock),
   }
 }
 

@@ -129,6 +129,7 @@ test "every set of marks is read back, and outlasts the text and the fields" {
     offset: each(false, true),
     host: each(false, true),
     layout: each(false, true),
+    clock: each(false, true),
   }
 
   var names = List<Text>()
@@ -138,6 +139,7 @@ test "every set of marks is read back, and outlasts the text and the fields" {
   if marks.offset { names.push("offset") }
   if marks.host { names.push("host") }
   if marks.layout { names.push("layout") }
+  if marks.clock { names.push("clock") }
   if names.is_empty() { return }
 
   head = "<0>1 - h p - - [inferred@32473 parts=\"{names.join(",")}\"]"
@@ -301,5 +303,12 @@ test "a firewall may put a lone colon before its program" {
   expect_line(
     "<166>Jan 05 2027 23:59:01 fw1 : link up",
     `<166>1 2027-01-05T23:59:01+01:00 fw1 - - - [inferred@32473 parts="offset,host"] : link up`,
+  )
+}
+
+test "an earlier relay's clock mark is kept, and comes last" {
+  expect_line(
+    `<30>1 2027-01-05T23:59:01 web1 app - - [a b="c"][inferred@32473 parts="layout,clock"] hi`,
+    `<30>1 2027-01-05T23:59:01+01:00 web1 app - - [inferred@32473 parts="offset,layout,clock"][a b="c"] hi`,
   )
 }

@@ -112,6 +112,7 @@ pub spec fn marks_in(elements: [Element]) -> Inferred {
     offset: has_mark(elements, marks => marks.offset),
     host: has_mark(elements, marks => marks.host),
     layout: has_mark(elements, marks => marks.layout),
+    clock: has_mark(elements, marks => marks.clock),
   }
 }
 

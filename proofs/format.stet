@@ -10,18 +10,21 @@ pub proof fn names_read_back(marks: Inferred) {
   claim names.has("offset") == marks.offset
   claim names.has("host") == marks.host
   claim names.has("layout") == marks.layout
+  claim names.has("clock") == marks.clock
 
   spec to_priority = mark(marks.priority, "priority")
   spec to_time = to_priority + mark(marks.time, "time")
   spec to_year = to_time + mark(marks.year, "year")
   spec to_offset = to_year + mark(marks.offset, "offset")
   spec to_host = to_offset + mark(marks.host, "host")
+  spec to_layout = to_host + mark(marks.layout, "layout")
   mark_adds_part([], marks.priority, "priority")
   mark_adds_part(to_priority, marks.time, "time")
   mark_adds_part(to_time, marks.year, "year")
   mark_adds_part(to_year, marks.offset, "offset")
   mark_adds_part(to_offset, marks.host, "host")
   mark_adds_part(to_host, marks.layout, "layout")
+  mark_adds_part(to_layout, marks.clock, "clock")
   parts_join([], ',', mark_names(marks))
 }
 

@@ -215,6 +215,7 @@ fn names_of(marks: Inferred) -> List<Str> {
     ("offset", marks.offset),
     ("host", marks.host),
     ("layout", marks.layout),
+    ("clock", marks.clock),
   ]
 
   all.filter_map(((name, is_set)) => if is_set { name } else { none })
