@@ -312,3 +312,31 @@ test "an earlier relay's clock mark is kept, and comes last" {
     `<30>1 2027-01-05T23:59:01+01:00 web1 app - - [inferred@32473 parts="offset,layout,clock"][a b="c"] hi`,
   )
 }
+
+test "a flagged time gets the clock mark, and the arrival time in a field" {
+  flag = each("*", ".")
+  sent = each("2027-01-05T23:59:01Z", "2027 Jan 5 23:59:01 UTC", "Jan 5 2027 23:59:01 UTC")
+  expect_line(
+    "{flag}{sent}{each("", ":")} gate su: hi",
+    `<13>1 2027-01-05T23:59:01Z gate su - - [inferred@32473 parts="priority,clock"][device@32473 arrived="2027-01-06T00:00:00Z"] hi`,
+  )
+}
+
+test "the arrival time in a field has a fraction as a header's does" {
+  (micros, fraction) = each((7, "000007"), (250_000, "250"))
+  found = parse("*Jan 5 23:59:01", now + micros, -300)
+  expect found.elements[0].fields[0].value.utf8_lossy() == "2027-01-06T00:00:00.{fraction}Z"
+}
+
+test "a flag counts only directly before a traditional time" {
+  text = each(
+    "*",
+    "* Jan 5 23:59:01",
+    "*.Jan 5 23:59:01",
+    "*Feb 30 23:59:01",
+    "1 *2027-01-05T23:59:01Z - - - - -",
+  )
+  found = parse("<13>{text}", now, 0)
+  expect found.inferred == Inferred { time: true }
+  expect found.elements.is_empty() and found.text == text.bytes
+}

@@ -4,9 +4,11 @@
 // It doesn't look for the parts. Each `after_` function is given one, and returns the bytes that
 // follow it, or none if the bytes don't begin with it.
 
+import ./calendar
 import ./format
 import ./message { Message, Element, Field, Inferred }
 import ./said
+import ./stamp { Stamp }
 
 // Whether all that follows the priority and the time is in the message, and nothing else is.
 pub spec fn account_for(found: Message, body: [u8], arrival_micros: Int) -> Bool {
@@ -17,8 +19,11 @@ pub spec fn account_for(found: Message, body: [u8], arrival_micros: Int) -> Bool
       and account_for_modern(found, after_time else [], said.lacks_zone(time))
   }
 
-  if said.traditional_time(rest.trim_start_chars(" "), arrival_micros) is some((_, after_time)) {
-    return found.style is :traditional and account_for_traditional(found, after_time)
+  lead = said.lead(rest)
+  if said.traditional_time(lead.rest, arrival_micros) is some((_, after_time)) {
+    return found.style is :traditional
+      and account_for_traditional(found, after_time)
+      and is_device_data(found.elements, lead.is_flagged, arrival_micros)
   }
 
   found.style is :unrecognized and has_only_text(found, 0, rest)
@@ -35,7 +40,26 @@ pub spec fn account_for_traditional(found: Message, bytes: [u8]) -> Bool {
   at_tag = if has_lone_colon { next[2..].trim_start_chars(" ") } else { next }
   after_tag(at_tag, found.program, found.process_id) == text_of(found)
     and found.message_id.size == 0
-    and found.elements.size == 0
+}
+
+// Whether there's just the device's element, with the fields that apply, or no element if none
+// does.
+pub spec fn is_device_data(elements: [Element], is_flagged: Bool, arrival_micros: Int) -> Bool {
+  opaque
+  if not is_flagged { return elements.size == 0 }
+  elements is [element]
+    and element.id == "device@32473"
+    and element.fields is [field]
+    and is_arrival(field, arrival_micros)
+}
+
+spec fn is_arrival(field: Field, arrival_micros: Int) -> Bool {
+  field.name == "arrived" and any utc: Stamp {
+    utc.offset == 0
+      and calendar.instant(utc.date.year, utc.date.month, utc.date.day, utc.wall, 0)
+        == arrival_micros
+      and field.value == format.timestamp(utc)
+  }
 }
 
 pub spec fn after_tag(bytes: [u8], program: [u8], process_id: [u8]) -> [u8]? {

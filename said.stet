@@ -42,8 +42,19 @@ pub spec fn in_full(stamp: Stamp) -> Time {
 // Returns the time of a message in either style, if it has one that exists.
 pub spec fn time_of(bytes: [u8], arrival_micros: Int) -> Time? {
   if is_rfc5424(bytes) { return rfc3339(try modern_time(after_priority(bytes))) }
-  (try traditional_time(after_priority(bytes).trim_start_chars(" "), arrival_micros)).0
+  (try traditional_time(lead(after_priority(bytes)).rest, arrival_micros)).0
 }
+
+// What may come before a traditional time. If there's a time, `rest` begins with it.
+pub spec data Lead { is_flagged: Bool, rest: [u8] }
+
+// The bytes are those after the priority.
+pub spec fn lead(bytes: [u8]) -> Lead {
+  start = bytes.trim_start_chars(" ")
+  Lead { is_flagged: after_flag(start) is not none, rest: after_flag(start) else start }
+}
+
+spec fn after_flag(bytes: [u8]) -> [u8]? { bytes.strip_prefix("*") else bytes.strip_prefix(".") }
 
 pub spec fn is_rfc5424(bytes: [u8]) -> Bool {
   priority(bytes) is some((_, rest)) and modern_time(rest) is not none

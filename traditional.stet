@@ -2,6 +2,7 @@
 
 import time
 import ./arrival { Arrival, Yearless }
+import ./device
 import ./message { Message, Priority, Inferred }
 import ./parts
 import ./said
@@ -19,17 +20,21 @@ const tag_bytes = ascii_set_where(c => '!' <= c <= '~' and c is not ':' | '[' | 
 
 // Reads what follows the priority, or returns none unless that begins with a time.
 pub fn parse(priority: Priority, bytes: [u8], arrival: Arrival) -> Message? {
-  spec start = said.traditional_time(bytes.trim_start_chars(" "), arrival.time)
+  spec before = said.lead(bytes)
+  spec start = said.traditional_time(before.rest, arrival.time)
   claim (result is none) == (start is none)
   claim if result is some(found) and start is some((given, after)) {
     found.time is some(sent)
       and arrival.fills_in(given, sent)
       and parts.account_for_traditional(found, after)
+      and parts.is_device_data(found.elements, before.is_flagged, arrival.time)
   }
 
-  (sent, inferred, after_time) = try read_time(skip_spaces(bytes), arrival)
+  lead = read_lead(bytes)
+  (sent, inferred, after_time) = try read_time(lead.rest, arrival)
   var found = Message.new(:traditional, priority, sent), rest = skip_spaces(after_time)
-  found.inferred = inferred
+  found.inferred = Inferred { ..inferred, clock: lead.is_flagged }
+  found.elements = device.elements(lead.is_flagged, arrival)
 
   // A message from the local machine has no host, and goes straight to its tag.
   if read_tag(rest) is none and read_host(rest) is some((host, after_host)) {
@@ -48,6 +53,19 @@ pub fn parse(priority: Priority, bytes: [u8], arrival: Arrival) -> Message? {
 }
 
 fn skip_spaces(bytes: [u8]) -> [u8] { bytes[bytes.skip(0, " ")..] }
+
+// What network gear puts before the time. It counts only if `rest` begins with a time.
+data Lead { is_flagged: Bool, rest: [u8] }
+
+fn read_lead(bytes: [u8]) -> Lead {
+  (is_flagged, rest) = read_flag(skip_spaces(bytes))
+  Lead { is_flagged, rest }
+}
+
+// A device flags its time if its clock isn't set or synchronized.
+fn read_flag(bytes: [u8]) -> (Bool, [u8]) {
+  if bytes is ['*' | '.', ..] { (true, bytes[1..]) } else { (false, bytes) }
+}
 
 // Reads "Oct 11 22:14:15", which may have a year and a zone, or an RFC 3339 time.
 fn read_time(bytes: [u8], arrival: Arrival) -> (Stamp, Inferred, [u8])? {
