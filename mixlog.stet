@@ -102,7 +102,7 @@ spec fn guesses_in(found: Message, body: [u8], arrival_micros: Int) -> Inferred 
     year: given is some(sent) and sent.year is none,
     offset: given is some(sent) and sent.offset is none,
     host: found.host.size > 0 and found.program.size == 0,
-    clock: given is not none and said.lead(said.after_priority(body)).is_flagged,
+    clock: given is not none and said.lead(said.after_priority(body), arrival_micros).is_flagged,
   }
 }
 

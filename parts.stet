@@ -10,7 +10,7 @@ import ./message { Message, Element, Field, Inferred }
 import ./said
 import ./stamp { Stamp }
 
-// Whether all that follows the priority and the time is in the message, and nothing else is.
+// Whether all but the priority and the time is in the message, and nothing else is.
 pub spec fn account_for(found: Message, body: [u8], arrival_micros: Int) -> Bool {
   rest = said.after_priority(body)
   if said.is_rfc5424(body) {
@@ -19,22 +19,47 @@ pub spec fn account_for(found: Message, body: [u8], arrival_micros: Int) -> Bool
       and account_for_modern(found, after_time else [], said.lacks_zone(time))
   }
 
-  lead = said.lead(rest)
+  lead = said.lead(rest, arrival_micros)
   if said.traditional_time(lead.rest, arrival_micros) is some((_, after_time)) {
     return found.style is :traditional
-      and account_for_traditional(found, after_time)
-      and is_device_data(found.elements, lead.is_flagged, arrival_micros)
+      and after_lead(rest, lead) == lead.rest
+      and has_lead(found, lead, arrival_micros)
+      and account_for_traditional(found, after_time, lead.host.size > 0)
   }
 
   found.style is :unrecognized and has_only_text(found, 0, rest)
 }
 
+// Only separators may stand between the words before a time.
+pub spec fn after_lead(bytes: [u8], lead: said.Lead) -> [u8]? {
+  opaque
+  var rest = try after_number(bytes.trim_start_chars(" "), lead.counter)
+  if lead.host.size > 0 or rest.starts_with(": ") { rest = try after_word(rest, lead.host) }
+  rest = try after_number(rest, lead.sequence)
+  if lead.is_flagged { rest.strip_prefix("*") else rest.strip_prefix(".") } else { rest }
+}
+
+pub spec fn after_number(bytes: [u8], digits: [u8]) -> [u8]? {
+  if digits.size == 0 { bytes } else { after_word(bytes, digits) }
+}
+
+pub spec fn after_word(bytes: [u8], word: [u8]) -> [u8]? {
+  (try (try bytes.strip_prefix(word)).strip_prefix(": ")).trim_start_chars(" ")
+}
+
+// Whether the message has each of the words that came before its time.
+pub spec fn has_lead(found: Message, lead: said.Lead, arrival_micros: Int) -> Bool {
+  (lead.host.size == 0 or found.host.bytes == lead.host)
+    and is_device_data(found.elements, lead.is_flagged, lead.counter, lead.sequence, arrival_micros)
+}
+
 // The bytes are those after the time.
-pub spec fn account_for_traditional(found: Message, bytes: [u8]) -> Bool {
+pub spec fn account_for_traditional(found: Message, bytes: [u8], has_early_host: Bool) -> Bool {
   opaque
   start = bytes.trim_start_chars(" ")
   has_dash_for_host = found.host.size == 0 and found.program.size > 0 and start.starts_with("- ")
-  rest = start.strip_prefix(if has_dash_for_host { "-" } else { found.host }) else return false
+  host = if has_early_host { "" } else if has_dash_for_host { "-" } else { found.host }
+  rest = start.strip_prefix(host) else return false
   next = rest.trim_start_chars(" ")
   has_lone_colon = found.host.size > 0 and found.program.size > 0 and next.starts_with(": ")
   at_tag = if has_lone_colon { next[2..].trim_start_chars(" ") } else { next }
@@ -44,13 +69,32 @@ pub spec fn account_for_traditional(found: Message, bytes: [u8]) -> Bool {
 
 // Whether there's just the device's element, with the fields that apply, or no element if none
 // does.
-pub spec fn is_device_data(elements: [Element], is_flagged: Bool, arrival_micros: Int) -> Bool {
+pub spec fn is_device_data(
+  elements: [Element],
+  is_flagged: Bool,
+  counter: [u8],
+  sequence: [u8],
+  arrival_micros: Int,
+) -> Bool {
   opaque
-  if not is_flagged { return elements.size == 0 }
-  elements is [element]
-    and element.id == "device@32473"
-    and element.fields is [field]
-    and is_arrival(field, arrival_micros)
+  if not is_flagged and counter.size == 0 and sequence.size == 0 { return elements.size == 0 }
+  [element] = elements else return false
+
+  var rest = element.fields[..]
+  if is_flagged {
+    if not (rest is [first, ..] and is_arrival(first, arrival_micros)) { return false }
+    rest = rest[1..]
+  }
+
+  rest = after_number_field(rest, "counter", counter) else return false
+  rest = after_number_field(rest, "sequence", sequence) else return false
+  element.id == "device@32473" and rest.size == 0
+}
+
+spec fn after_number_field(fields: [Field], name: Str, digits: [u8]) -> [Field]? {
+  if digits.size == 0 { return fields }
+  first = try fields.first()
+  if first.name == name and first.value == digits { fields[1..] } else { none }
 }
 
 spec fn is_arrival(field: Field, arrival_micros: Int) -> Bool {

@@ -42,16 +42,56 @@ pub spec fn in_full(stamp: Stamp) -> Time {
 // Returns the time of a message in either style, if it has one that exists.
 pub spec fn time_of(bytes: [u8], arrival_micros: Int) -> Time? {
   if is_rfc5424(bytes) { return rfc3339(try modern_time(after_priority(bytes))) }
-  (try traditional_time(lead(after_priority(bytes)).rest, arrival_micros)).0
+  (try traditional_time(lead(after_priority(bytes), arrival_micros).rest, arrival_micros)).0
 }
 
-// What may come before a traditional time. If there's a time, `rest` begins with it.
-pub spec data Lead { is_flagged: Bool, rest: [u8] }
+// What may come before a traditional time. A word that's missing is empty. If there's a time,
+// `rest` begins with it.
+pub spec data Lead { counter: [u8], host: [u8], sequence: [u8], is_flagged: Bool, rest: [u8] }
 
 // The bytes are those after the priority.
-pub spec fn lead(bytes: [u8]) -> Lead {
-  start = bytes.trim_start_chars(" ")
-  Lead { is_flagged: after_flag(start) is not none, rest: after_flag(start) else start }
+pub spec fn lead(bytes: [u8], arrival_micros: Int) -> Lead {
+  opaque
+  (counter, after_counter) = device_number(bytes.trim_start_chars(" "))
+  (host, after_host) = early_host(after_counter, arrival_micros) else ([], after_counter)
+  (sequence, rest) = device_number(after_host)
+  unflagged = after_flag(rest)
+  Lead { counter, host, sequence, is_flagged: unflagged is not none, rest: unflagged else rest }
+}
+
+// Returns the counter or sequence number that the bytes begin with, if any, and what follows it.
+pub spec fn device_number(bytes: [u8]) -> ([u8], [u8]) {
+  opaque
+  (word, rest) = word_before_colon(bytes) else return ([], bytes)
+  if 1 <= word.size <= 10 and is_all_digits(word) { (word, rest) } else { ([], bytes) }
+}
+
+// Returns the host before a time, which is empty for a lone colon, and what follows it.
+pub spec fn early_host(bytes: [u8], arrival_micros: Int) -> ([u8], [u8])? {
+  opaque
+  (word, rest) = try word_before_colon(bytes)
+  if word.size == 0 { return (word, rest) }
+  if traditional_time(after_flag(bytes) else bytes, arrival_micros) is not none { return none }
+  if is_host(word) and not is_all_digits(word) and word[0] != '%' { (word, rest) } else { none }
+}
+
+spec fn is_host(word: [u8]) -> Bool {
+  word.size <= 255
+    and word != "-"
+    and word.ends_with(":") == word.ends_with("::")
+    and every byte in word {
+      byte.is_letter() or byte.is_digit() or byte is '.' | '-' | '_' | ':' | '%'
+    }
+}
+
+spec fn is_all_digits(word: [u8]) -> Bool {
+  every byte in word { '0' <= byte <= '9' }
+}
+
+// Returns the first word less its final colon, and what follows the one or more spaces after that.
+spec fn word_before_colon(bytes: [u8]) -> ([u8], [u8])? {
+  (word, rest) = first_word(bytes)
+  if word.size < bytes.size { (try word.strip_suffix(":"), rest) } else { none }
 }
 
 spec fn after_flag(bytes: [u8]) -> [u8]? { bytes.strip_prefix("*") else bytes.strip_prefix(".") }

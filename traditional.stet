@@ -18,26 +18,30 @@ const host_bytes =
 
 const tag_bytes = ascii_set_where(c => '!' <= c <= '~' and c is not ':' | '[' | ']')
 
-// Reads what follows the priority, or returns none unless that begins with a time.
+// Reads what follows the priority, or returns none unless it has a time, after any words that may
+// come before one.
 pub fn parse(priority: Priority, bytes: [u8], arrival: Arrival) -> Message? {
-  spec before = said.lead(bytes)
+  spec before = said.lead(bytes, arrival.time)
   spec start = said.traditional_time(before.rest, arrival.time)
   claim (result is none) == (start is none)
   claim if result is some(found) and start is some((given, after)) {
     found.time is some(sent)
       and arrival.fills_in(given, sent)
-      and parts.account_for_traditional(found, after)
-      and parts.is_device_data(found.elements, before.is_flagged, arrival.time)
+      and parts.has_lead(found, before, arrival.time)
+      and parts.account_for_traditional(found, after, before.host.size > 0)
   }
 
-  lead = read_lead(bytes)
+  lead = read_lead(bytes, arrival)
   (sent, inferred, after_time) = try read_time(lead.rest, arrival)
   var found = Message.new(:traditional, priority, sent), rest = skip_spaces(after_time)
   found.inferred = Inferred { ..inferred, clock: lead.is_flagged }
-  found.elements = device.elements(lead.is_flagged, arrival)
+  found.elements = device.elements(lead.is_flagged, lead.counter, lead.sequence, arrival)
+  found.host = lead.host
 
   // A message from the local machine has no host, and goes straight to its tag.
-  if read_tag(rest) is none and read_host(rest) is some((host, after_host)) {
+  if lead.host.is_empty()
+      and read_tag(rest) is none
+      and read_host(rest) is some((host, after_host)) {
     found.host = host
     rest = skip_separator(after_host)
   }
@@ -54,12 +58,59 @@ pub fn parse(priority: Priority, bytes: [u8], arrival: Arrival) -> Message? {
 
 fn skip_spaces(bytes: [u8]) -> [u8] { bytes[bytes.skip(0, " ")..] }
 
-// What network gear puts before the time. It counts only if `rest` begins with a time.
-data Lead { is_flagged: Bool, rest: [u8] }
+// What network gear puts before the time, as in "124: core1: 000456: *". A word that wasn't sent is
+// empty. It all counts only if `rest` begins with a time.
+data Lead { counter: [u8], host: Str, sequence: [u8], is_flagged: Bool, rest: [u8] }
 
-fn read_lead(bytes: [u8]) -> Lead {
-  (is_flagged, rest) = read_flag(skip_spaces(bytes))
-  Lead { is_flagged, rest }
+fn read_lead(bytes: [u8], arrival: Arrival) -> Lead {
+  claim message.is_word(result.host, message.max_host)
+  claim said.lead(bytes, arrival.time) == said.Lead {
+    counter: result.counter,
+    host: result.host,
+    sequence: result.sequence,
+    is_flagged: result.is_flagged,
+    rest: result.rest,
+  }
+
+  (counter, after_counter) = read_number(skip_spaces(bytes))
+  (host, after_host) = read_early_host(after_counter, arrival) else ("", after_counter)
+  (sequence, after_sequence) = read_number(after_host)
+  (is_flagged, rest) = read_flag(after_sequence)
+  Lead { counter, host, sequence, is_flagged, rest }
+}
+
+const max_number_digits = 10
+
+// Reads a counter or a sequence number, such as "124: ". If there's none, the digits are empty.
+fn read_number(bytes: [u8]) -> ([u8], [u8]) {
+  claim result == said.device_number(bytes)
+
+  size = bytes.skip(0, stamp.digits)
+  if 1 <= size <= max_number_digits and bytes[size..].strip_prefix(": ") is some(rest) {
+    return (bytes[..size], skip_spaces(rest))
+  }
+
+  ([], bytes)
+}
+
+// Reads "core1: ", or a lone colon, which gives an empty host.
+fn read_early_host(bytes: [u8], arrival: Arrival) -> (Str, [u8])? {
+  claim (result is none) == (said.early_host(bytes, arrival.time) is none)
+  claim if result is some((host, rest)) {
+    said.early_host(bytes, arrival.time) == (host.bytes, rest)
+      and message.is_word(host, message.max_host)
+  }
+
+  word = bytes.span(host_bytes)
+  host = try word.as_str().strip_suffix(":")
+  rest = skip_spaces(try bytes[word.size..].strip_prefix(" "))
+  if host.is_empty() { return (host, rest) }
+  if not is_host(host) or host == "-" { return none }
+
+  // A number, a program such as "%SYS-5-RELOAD" and an RFC 3339 time are all spelled like hosts.
+  if host.bytes.all(byte => byte.is_digit()) or host.starts_with("%") { return none }
+  if read_time(read_flag(bytes).1, arrival) is not none { return none }
+  (host, rest)
 }
 
 // A device flags its time if its clock isn't set or synchronized.
@@ -215,14 +266,17 @@ fn at_word_end(rest: [u8]) -> Bool { rest.is_empty() or rest[0] == ' ' }
 fn read_host(bytes: [u8]) -> (Str, [u8])? {
   host = bytes.span(host_bytes)
   rest = bytes[host.size..]
-  if not 1 <= host.size <= message.max_host or not at_word_end(rest) { return none }
-
-  // Of the words that end with a colon, only an IPv6 address such as "2001:db8::" is a host.
-  if host.as_str().ends_with(":") and not host.as_str().ends_with("::") { return none }
+  if not is_host(host.as_str()) or not at_word_end(rest) { return none }
 
   // Before a tag, a dash says that there's no host. Otherwise it begins the text.
   if host is ['-'] and read_tag(skip_spaces(rest)) is none { return none }
   (message.empty_if_dash(host.as_str()), skip_spaces(rest))
+}
+
+// The word is a run of `host_bytes`. Of those that end with a colon, only an IPv6 address such as
+// "2001:db8::" is a host.
+fn is_host(word: Str) -> Bool {
+  1 <= word.size <= message.max_host and (not word.ends_with(":") or word.ends_with("::"))
 }
 
 // Some firewalls put a lone colon between the host and the tag. With no tag, it begins the text.
