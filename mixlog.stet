@@ -166,6 +166,7 @@ fn read_priority(bytes: [u8]) -> (Priority, [u8])? {
 
 fn parse_older(priority: Priority, bytes: [u8], arrival: Arrival) -> Message {
   if traditional.parse(priority, bytes, arrival) is some(found) { return found }
+  if traditional.parse_timeless(priority, bytes, arrival) is some(found) { return found }
 
   var found = Message.new(:unrecognized, priority, arrival.stamp())
   found.inferred.time = true

@@ -11,6 +11,9 @@ test style_of {
   "<34>Oct 11 22:14:15 h su: hi"             => :traditional
   "<34>2003-10-11T22:14:15Z h su: hi"        => :traditional
   "Oct 11 22:14:15 h su: hi"                 => :traditional
+  "<30>sshd[812]: Failed password"           => :traditional
+  "<187>31: %LINK-3-UPDOWN: Gi0/1 up"        => :traditional
+  "<166>%ASA-5-771002: Jan  5 23:59:01 is the new time" => :traditional
   "<34>1 apple fell"                         => :unrecognized
   "1 - h su - - - hi"                        => :unrecognized
   "<34>"                                     => :unrecognized
@@ -407,4 +410,47 @@ test "the device's fields go after the text and last first, but the clock mark s
   expect relayed(packet, 114) == (head + "[device@32473]", :fields)
   expect relayed(packet, 100) == (head, :fields)
   expect relayed(packet, 99) fails :no_room(100)
+}
+
+test "a message with no time may still have a program, and a counter before it" {
+  expect_line(
+    "<30>sshd[812]: Failed password",
+    `<30>1 2027-01-06T00:00:00Z - sshd 812 - [inferred@32473 parts="time"] Failed password`,
+  )
+  expect_line(
+    "<187>31: %LINK-3-UPDOWN: Gi0/1 up",
+    `<187>1 2027-01-06T00:00:00Z - %LINK-3-UPDOWN - - [inferred@32473 parts="time"][device@32473 counter="31"] Gi0/1 up`,
+  )
+  expect_line(
+    "<166>%ASA-5-771002: Jan  5 23:59:01 is the new time",
+    `<166>1 2027-01-06T00:00:00Z - %ASA-5-771002 - - [inferred@32473 parts="time"] Jan  5 23:59:01 is the new time`,
+  )
+}
+
+test "with no time, a program is spelled as it is after one" {
+  (program, id) = ("p".repeat(48), "1".repeat(128))
+  tag = each("%A:", "%A[1]:hi", "su[-]: hi", "su[]: hi", "{program}[{id}]: hi")
+  (found, timed) = (parse("  {tag}", now, 0), parse("2027-01-06T00:00:00Z {tag}", now, 0))
+  expect not found.program.is_empty()
+  expect found == Message { ..timed, inferred: Inferred { priority: true, time: true } }
+}
+
+test "any other message with no time is all text" {
+  text = each(
+    "su: hi",
+    "%A:hi",
+    "%A hi",
+    "su[1] hi",
+    "-[1]: hi",
+    "{"p".repeat(49)}[1]: hi",
+    "su[{"1".repeat(129)}]: hi",
+    "7:%A: hi",
+    "7: 8: %A: hi",
+    "7: h: %A: hi",
+    ": %A: hi",
+    "h su[1]: hi",
+    "12345678901: %A: hi",
+  )
+  found = parse("<13>{text}", now, 0)
+  expect found.style is :unrecognized and found.elements.is_empty() and found.text == text.bytes
 }

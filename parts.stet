@@ -27,7 +27,24 @@ pub spec fn account_for(found: Message, body: [u8], arrival_micros: Int) -> Bool
       and account_for_traditional(found, after_time, lead.host.size > 0)
   }
 
+  if said.begins_with_program(rest) {
+    return found.style is :traditional and account_for_timeless(found, rest, arrival_micros)
+  }
+
   found.style is :unrecognized and has_only_text(found, 0, rest)
+}
+
+// The bytes are those after the priority.
+pub spec fn account_for_timeless(found: Message, bytes: [u8], arrival_micros: Int) -> Bool {
+  opaque
+  start = bytes.trim_start_chars(" ")
+  (counter, _) = said.device_number(start)
+  rest = after_number(start, counter) else return false
+  found.program.size > 0
+    and after_tag(rest, found.program, found.process_id) == text_of(found)
+    and found.host.size == 0
+    and found.message_id.size == 0
+    and is_device_data(found.elements, false, counter, [], arrival_micros)
 }
 
 // Only separators may stand between the words before a time.

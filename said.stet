@@ -6,6 +6,7 @@ import ./calendar
 import ./stamp { Stamp, WallTime }
 
 const decimal_digits = ascii_set("0123456789")
+const in_tag = ascii_set_where(c => '!' <= c <= '~').without(":[]")
 const framing = ascii_set("\r\n\0")
 
 pub spec fn body(packet: [u8]) -> [u8] { packet.trim_end_chars(framing) }
@@ -95,6 +96,22 @@ spec fn word_before_colon(bytes: [u8]) -> ([u8], [u8])? {
 }
 
 spec fn after_flag(bytes: [u8]) -> [u8]? { bytes.strip_prefix("*") else bytes.strip_prefix(".") }
+
+// Whether the bytes after the priority begin, after any counter, with a program that counts in a
+// message with no time. That's `%name:` as a whole word, or `name[id]:`.
+pub spec fn begins_with_program(bytes: [u8]) -> Bool {
+  opaque
+  (_, start) = device_number(bytes.trim_start_chars(" "))
+  size = start.skip(0, in_tag)
+  if not 1 <= size <= 48 or start[..size] == "-" { return false }
+
+  if start[size..].strip_prefix("[") is some(inside) {
+    id_size = inside.skip(0, in_tag)
+    return id_size <= 128 and inside[id_size..].starts_with("]:")
+  }
+
+  start[0] == '%' and start[size..] is [':'] | [':', ' ', ..]
+}
 
 pub spec fn is_rfc5424(bytes: [u8]) -> Bool {
   priority(bytes) is some((_, rest)) and modern_time(rest) is not none

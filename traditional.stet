@@ -51,6 +51,28 @@ pub fn parse(priority: Priority, bytes: [u8], arrival: Arrival) -> Message? {
     return found.with_text(rest)
   }
 
+  with_tag(found, tag)
+}
+
+// Reads what follows the priority in a message with no time, or returns none unless that begins
+// with a tag, or with a counter and a tag.
+pub fn parse_timeless(priority: Priority, bytes: [u8], arrival: Arrival) -> Message? {
+  claim (result is not none) == said.begins_with_program(bytes)
+  claim if result is some(found) { parts.account_for_timeless(found, bytes, arrival.time) }
+
+  (counter, rest) = read_number(skip_spaces(bytes))
+  tag = try read_tag(rest)
+
+  // A plain word and a colon, as in "error: disk full", is likelier to be text.
+  if not rest.starts_with("%") and rest.get(tag.program.size) != '[' { return none }
+
+  var found = Message.new(:traditional, priority, arrival.stamp())
+  found.inferred.time = true
+  found.elements = device.elements(false, counter, [], arrival)
+  with_tag(found, tag)
+}
+
+fn with_tag(take found: Message, tag: Tag) -> Message {
   found.program = tag.program
   found.process_id = tag.process_id
   found.with_text(tag.text)
@@ -286,6 +308,8 @@ fn skip_separator(bytes: [u8]) -> [u8] {
 }
 
 data Tag { program: Str, process_id: Str, text: [u8] }
+  where message.is_word(program, message.max_program)
+    and message.is_word(process_id, message.max_process_id)
 
 // Reads "su: " or "su[77]: ". A tag that's too long for RFC 5424 stays in the text, where it's
 // whole.
