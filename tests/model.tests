@@ -131,7 +131,7 @@ const zones: [(Str, Int?)] = [
   ("PDT", -7),
 ]
 
-type YearPlace = nowhere | before_time | before_zone | after_zone
+type YearPlace = nowhere | first | before_time | before_zone | after_zone
 type Spaces = Int where 1 <= it <= 3
 
 data Spelling { year: YearPlace, spaces: Spaces, has_colon: Bool, has_host: Bool }
@@ -146,11 +146,12 @@ test "however a time is spelled, the event keeps its time, host and program" (
     offset = hours.map(count => count * 60) else collector_offset
     (year, day, wall) = shown_at(arrival - delay, offset)
 
-    // After the time of day, 1969 isn't a year.
-    if year < 1970 and spelling.year is :before_zone | :after_zone { continue }
+    // At either end of a time, 1969 isn't a year.
+    if year < 1970 and spelling.year is :first | :before_zone | :after_zone { continue }
 
     words: List<Text> = match spelling.year {
       :nowhere => [day, wall, zone]
+      :first => ["{year}", day, wall, zone]
       :before_time => [day, "{year}", wall, zone]
       :before_zone => [day, wall, "{year}", zone]
       :after_zone => [day, wall, zone, "{year}"]
@@ -261,6 +262,8 @@ const openings: [Str] = [
   `<14>1 - - - - - [a k="`,
   "<14>Feb 29 22:14:15 ",
   "Oct 11 2003 22:14:15 h ",
+  "<14>7: ",
+  "<14>7: h: 8: *2003 Oct 11 22:14:15",
 ]
 
 const fragments: [Str] = [
@@ -276,6 +279,11 @@ const fragments: [Str] = [
   `[a k="v"]`,
   `"] `,
   "su[1]: ",
+  "%A-1: ",
+  ": ",
+  "*",
+  ".",
+  "Oct 11 22:14:15",
   "\n",
   "\r",
   "\0",
@@ -338,6 +346,95 @@ test "leaving out a zone that's the collector's changes nothing but the mark" (
       var expected = mixlog.parse(zoned, now, 0)
       expected.inferred.offset = true
       expect mixlog.parse(bare, now, offset) == expected
+    }
+  }
+}
+
+type Digit = Int where 0 <= it <= 9
+type Number = List<Digit> where it.size <= 10
+type HostPlace = nowhere | before_time | after_time | before_colon
+
+table Flag  | sent: Str {
+  unflagged | ""
+  star      | "*"
+  dot       | "."
+}
+
+// Each is 22:14:15 in UTC on 11 October 2026, if the collector's offset is 0.
+table TimeForm | sent: Str              | marks: Str {
+  plain        | "Oct 11 22:14:15"      | "year,offset"
+  zoned        | "Oct 11 22:14:15 UTC"  | "year"
+  year_first   | "2026 Oct 11 22:14:15" | "offset"
+  rfc3339      | "2026-10-11T22:14:15Z" | ""
+  zoneless     | "2026-10-11T22:14:15"  | "offset"
+}
+
+data Gear {
+  counter: Number,
+  host: HostPlace,
+  sequence: Number,
+  flag: Flag,
+  form: TimeForm,
+  has_colon: Bool,
+  spaces: Spaces,
+}
+
+fn digits_of(number: Number) -> Text { number.map(digit => "{digit}").join("") }
+
+// Returns the message up to the end of its time.
+fn Gear.opening(self) -> Text {
+  var words = List<Text>()
+  if not @counter.is_empty() { words.push("{digits_of(@counter)}:") }
+  if @host is :before_time { words.push("core1:") }
+  if not @sequence.is_empty() {
+    if words.is_empty() { words.push(":") }
+    words.push("{digits_of(@sequence)}:")
+  }
+
+  words.push("{@flag.sent}{@form.sent}{if @has_colon { ":" } else { "" }}")
+  "<14>" + words.join(" ".repeat(@spaces))
+}
+
+test "however network gear spells its header, every part of it is in the line" (gear: Gear) {
+  gap = " ".repeat(gear.spaces)
+  late_host: Text = match gear.host {
+    :nowhere | :before_time => ""
+    :after_time => "core1{gap}"
+    :before_colon => "core1{gap}:{gap}"
+  }
+
+  var marks = List<Str>(), fields = "", structure = ""
+  if not gear.form.marks.is_empty() { marks.push(gear.form.marks) }
+  if gear.flag is not :unflagged {
+    marks.push("clock")
+    fields.add(` arrived="2027-01-06T00:00:00Z"`)
+  }
+
+  if not gear.counter.is_empty() { fields.add(" counter=\"{digits_of(gear.counter)}\"") }
+  if not gear.sequence.is_empty() { fields.add(" sequence=\"{digits_of(gear.sequence)}\"") }
+  if not marks.is_empty() { structure.add(marks_element(marks)) }
+  if not fields.is_empty() { structure.add("[device@32473{fields}]") }
+  if structure.is_empty() { structure.push('-') }
+
+  host = if gear.host is :nowhere { "-" } else { "core1" }
+  expect relayed("{gear.opening()}{gap}{late_host}%A-1: hi", 480)
+    == "<14>1 2026-10-11T22:14:15Z {host} %A-1 - - {structure} hi"
+}
+
+type Cuts = List<u8> where it.size <= 3
+
+test "just a flagged time has the clock mark, at any limit and through any relays" (
+  gear: Gear,
+  parts: List<Part>,
+  cuts: Cuts,
+) {
+  packet = jumble("{gear.opening()} ", parts)
+  for limit in 0..256 {
+    var line = relayed(packet, limit) else continue
+    expect mixlog.parse(line, now, 0).inferred.clock == (gear.flag is not :unflagged)
+    for cut in cuts {
+      line = relayed(line, line.size - cut % line.size) else break
+      expect mixlog.parse(line, now, 0).inferred.clock == (gear.flag is not :unflagged)
     }
   }
 }

@@ -45,6 +45,21 @@ static void test_structured_fields(void) {
   mixlog_drop_Message(&result.ok);
 }
 
+static void test_device_fields(void) {
+  mixlog_MessageOrProblem result = mixlog_parse(
+      bytes("<189>124: core1: 000456: *Jan  5 23:59:01 UTC: %SYS-5-CONFIG_I: Configured"), NEW_YEAR, 60);
+  EXPECT(result.kind == mixlog_MessageOrProblem_ok);
+  EXPECT(EQUALS(result.ok.host, "core1") && EQUALS(result.ok.program, "%SYS-5-CONFIG_I"));
+  EXPECT(result.ok.inferred.clock && result.ok.elements.size == 1);
+  mixlog_Element *device = &result.ok.elements.data[0];
+  EXPECT(EQUALS(device->id, "device@32473") && device->fields.size == 3);
+  mixlog_Field *fields = device->fields.data;
+  EXPECT(EQUALS(fields[0].name, "arrived") && EQUALS(fields[0].value, "2027-01-01T00:00:02Z"));
+  EXPECT(EQUALS(fields[1].name, "counter") && EQUALS(fields[1].value, "124"));
+  EXPECT(EQUALS(fields[2].name, "sequence") && EQUALS(fields[2].value, "000456"));
+  mixlog_drop_Message(&result.ok);
+}
+
 // Each limit gives a start of the same line, and leaves the rest of the buffer alone.
 static void *test_every_limit(void *unused) {
   size_t whole = strlen(OLD_REWRITTEN), needed = (size_t)(strchr(OLD_REWRITTEN, ']') + 1 - OLD_REWRITTEN);
@@ -110,6 +125,7 @@ static void test_huge(const char *start, const char *piece, const char *end, mix
 int main(void) {
   test_traditional_parts();
   test_structured_fields();
+  test_device_fields();
   test_every_limit(NULL);
   test_threads();
   test_refusals();
@@ -124,5 +140,14 @@ int main(void) {
   test_huge("<14>1 - - - - - [a b=\"", "\\x", "", mixlog_Loss_text);
   test_huge("<14>1 - - - - - [inferred@32473 parts=\"", "year,", "\"][", mixlog_Loss_text);
   test_huge("<14>1 - - - - - ", "[a][inferred@32473 parts=\"year\"]", " hi", mixlog_Loss_fields);
+  test_huge("<14>", "7", ": Jan 5 23:59:01 hi", mixlog_Loss_text);
+  test_huge("<14>", "7: ", "Jan 5 23:59:01 hi", mixlog_Loss_text);
+  test_huge("<14>7: ", "h:", " Jan 5 23:59:01 hi", mixlog_Loss_text);
+  test_huge("<14>7: h:", " ", "8: *Jan 5 23:59:01 hi", mixlog_Loss_nothing);
+  test_huge("<14>: 2027", " ", "Jan 5 23:59:01 hi", mixlog_Loss_nothing);
+  test_huge("<14>.2027-01-05T23:59:01.", "9", "Z: hi", mixlog_Loss_nothing);
+  test_huge("<14>Jan 5 23:59:01 h :", " ", "%A: hi", mixlog_Loss_nothing);
+  test_huge("<14>7:", " ", "%A: hi", mixlog_Loss_nothing);
+  test_huge("<14>su[", "1", "]: hi", mixlog_Loss_text);
   puts("The C tests passed.");
 }
