@@ -123,15 +123,17 @@ fn read_early_host(bytes: [u8], arrival: Arrival) -> (Str, [u8])? {
       and message.is_word(host, message.max_host)
   }
 
-  word = bytes.span(host_bytes)
-  host = try word.as_str().strip_suffix(":")
-  rest = skip_spaces(try bytes[word.size..].strip_prefix(" "))
-  if host.is_empty() { return (host, rest) }
-  if not is_host(host) or host == "-" { return none }
+  end = try bytes.find(' ')
+  word = try bytes[..end].strip_suffix(":")
+  rest = skip_spaces(bytes[end..])
+  if word.is_empty() { return ("", rest) }
+
+  host = word.span(host_bytes).as_str()
+  if host.size < word.size or not is_host(host) or host == "-" { return none }
 
   // A number, a program such as "%SYS-5-RELOAD" and an RFC 3339 time are all spelled like hosts.
-  if host.bytes.all(byte => byte.is_digit()) or host.starts_with("%") { return none }
-  if read_time(read_flag(bytes).1, arrival) is not none { return none }
+  if word.all(byte => byte.is_digit()) or word.starts_with("%") { return none }
+  if stamp.read_rfc3339(read_flag(word).1, arrival.offset) is not none { return none }
   (host, rest)
 }
 
