@@ -165,6 +165,15 @@ fn read_priority(bytes: [u8]) -> (Priority, [u8])? {
 }
 
 fn parse_older(priority: Priority, bytes: [u8], arrival: Arrival) -> Message {
+  spec lead = said.lead(bytes, arrival.time)
+  claim result.facility * 8 + result.severity == priority
+  claim parts.account_for_older(result, bytes, arrival.time)
+  claim result.time is some(sent) and match said.traditional_time(lead.rest, arrival.time) {
+    some((given, _)) => arrival.fills_in(given, sent)
+    none => sent.unix_micros() == arrival.time
+  }
+
+  proof parts.lead_is_whole(bytes, arrival.time)
   if traditional.parse(priority, bytes, arrival) is some(found) { return found }
   if traditional.parse_timeless(priority, bytes, arrival) is some(found) { return found }
 

@@ -4,6 +4,8 @@
 // It doesn't look for the parts. Each `after_` function is given one, and returns the bytes that
 // follow it, or none if the bytes don't begin with it.
 
+part proofs/parts
+
 import ./calendar
 import ./format
 import ./message { Message, Element, Field, Inferred }
@@ -19,6 +21,12 @@ pub spec fn account_for(found: Message, body: [u8], arrival_micros: Int) -> Bool
       and account_for_modern(found, after_time else [], said.lacks_zone(time))
   }
 
+  account_for_older(found, rest, arrival_micros)
+}
+
+// `rest` is what follows the priority, in a message that isn't RFC 5424.
+pub spec fn account_for_older(found: Message, rest: [u8], arrival_micros: Int) -> Bool {
+  opaque
   lead = said.lead(rest, arrival_micros)
   if said.traditional_time(lead.rest, arrival_micros) is some((_, after_time)) {
     return found.style is :traditional
@@ -73,15 +81,22 @@ pub spec fn has_lead(found: Message, lead: said.Lead, arrival_micros: Int) -> Bo
 // The bytes are those after the time.
 pub spec fn account_for_traditional(found: Message, bytes: [u8], has_early_host: Bool) -> Bool {
   opaque
+  var rest = bytes.trim_start_chars(" ")
+  if not has_early_host {
+    rest = after_host(bytes, found.host, found.program.size > 0) else return false
+  }
+
+  after_tag(rest, found.program, found.process_id) == text_of(found) and found.message_id.size == 0
+}
+
+// Before a program, a dash may stand for no host, and a lone colon may follow a host.
+pub spec fn after_host(bytes: [u8], host: [u8], has_program: Bool) -> [u8]? {
+  opaque
   start = bytes.trim_start_chars(" ")
-  has_dash_for_host = found.host.size == 0 and found.program.size > 0 and start.starts_with("- ")
-  host = if has_early_host { "" } else if has_dash_for_host { "-" } else { found.host }
-  rest = start.strip_prefix(host) else return false
-  next = rest.trim_start_chars(" ")
-  has_lone_colon = found.host.size > 0 and found.program.size > 0 and next.starts_with(": ")
-  at_tag = if has_lone_colon { next[2..].trim_start_chars(" ") } else { next }
-  after_tag(at_tag, found.program, found.process_id) == text_of(found)
-    and found.message_id.size == 0
+  has_dash = host.size == 0 and has_program and start.starts_with("- ")
+  rest = (try start.strip_prefix(if has_dash { "-" } else { host })).trim_start_chars(" ")
+  has_colon = host.size > 0 and has_program and rest.starts_with(": ")
+  if has_colon { rest[2..].trim_start_chars(" ") } else { rest }
 }
 
 // Whether there's just the device's element, with the fields that apply, or no element if none

@@ -1,5 +1,7 @@
 // Reads the traditional style, which RFC 3164 describes and few senders follow exactly.
 
+part proofs/traditional
+
 import time
 import ./arrival { Arrival, Yearless }
 import ./device
@@ -27,25 +29,31 @@ pub fn parse(priority: Priority, bytes: [u8], arrival: Arrival) -> Message? {
   claim if result is some(found) and start is some((given, after)) {
     found.time is some(sent)
       and arrival.fills_in(given, sent)
+      and found.style is :traditional
+      and found.facility * 8 + found.severity == priority
+      and found.inferred == Inferred {
+        year: given.year is none,
+        offset: given.offset is none,
+        host: found.host.size > 0 and found.program.size == 0,
+        clock: before.is_flagged,
+      }
       and parts.has_lead(found, before, arrival.time)
       and parts.account_for_traditional(found, after, before.host.size > 0)
   }
 
   lead = read_lead(bytes, arrival)
   (sent, inferred, after_time) = try read_time(lead.rest, arrival)
-  var found = Message.new(:traditional, priority, sent), rest = skip_spaces(after_time)
+  var found = Message.new(:traditional, priority, sent)
   found.inferred = Inferred { ..inferred, clock: lead.is_flagged }
   found.elements = device.elements(lead.is_flagged, lead.counter, lead.sequence, arrival)
-  found.host = lead.host
 
-  // A message from the local machine has no host, and goes straight to its tag.
-  if lead.host.is_empty()
-      and read_tag(rest) is none
-      and read_host(rest) is some((host, after_host)) {
-    found.host = host
-    rest = skip_separator(after_host)
+  (host, rest) = if lead.host.is_empty() {
+    read_late_host(after_time)
+  } else {
+    (lead.host, skip_spaces(after_time))
   }
 
+  found.host = host
   tag = read_tag(rest) else {
     found.inferred.host = not found.host.is_empty()
     return found.with_text(rest)
@@ -58,7 +66,14 @@ pub fn parse(priority: Priority, bytes: [u8], arrival: Arrival) -> Message? {
 // with a tag, or with a counter and a tag.
 pub fn parse_timeless(priority: Priority, bytes: [u8], arrival: Arrival) -> Message? {
   claim (result is not none) == said.begins_with_program(bytes)
-  claim if result is some(found) { parts.account_for_timeless(found, bytes, arrival.time) }
+  claim if result is some(found) {
+    found.style is :traditional
+      and found.facility * 8 + found.severity == priority
+      and found.time == arrival.stamp()
+      and found.inferred == Inferred { time: true }
+      and found.host.size == 0
+      and parts.account_for_timeless(found, bytes, arrival.time)
+  }
 
   (counter, rest) = read_number(skip_spaces(bytes))
   tag = try read_tag(rest)
@@ -128,6 +143,7 @@ fn read_early_host(bytes: [u8], arrival: Arrival) -> (Str, [u8])? {
   rest = skip_spaces(bytes[end..])
   if word.is_empty() { return ("", rest) }
 
+  proof only_rfc3339_fits(read_flag(bytes).1, read_flag(word).1, arrival.time)
   host = word.span(host_bytes).as_str()
   if host.size < word.size or not is_host(host) or host == "-" { return none }
 
@@ -287,6 +303,20 @@ fn next_word(bytes: [u8]) -> ([u8], [u8]) {
 
 fn at_word_end(rest: [u8]) -> Bool { rest.is_empty() or rest[0] == ' ' }
 
+// Returns the host after the time, which is empty if there's none, and where a tag would begin.
+fn read_late_host(bytes: [u8]) -> (Str, [u8]) {
+  claim message.is_word(result.0, message.max_host)
+  claim parts.after_host(bytes, result.0, read_tag(result.1) is not none) == result.1
+
+  // A message from the local machine has no host, and goes straight to its tag.
+  start = skip_spaces(bytes)
+  if read_tag(start) is none and read_host(start) is some((host, rest)) {
+    return (host, skip_separator(rest))
+  }
+
+  ("", start)
+}
+
 fn read_host(bytes: [u8]) -> (Str, [u8])? {
   host = bytes.span(host_bytes)
   rest = bytes[host.size..]
@@ -317,7 +347,7 @@ data Tag { program: Str, process_id: Str, text: [u8] }
 // whole.
 fn read_tag(bytes: [u8]) -> Tag? {
   claim if result is some(tag) {
-    parts.after_tag(bytes, tag.program, tag.process_id) == tag.text
+    tag.program.size > 0 and parts.after_tag(bytes, tag.program, tag.process_id) == tag.text
   }
 
   program = bytes.span(tag_bytes)

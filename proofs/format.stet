@@ -26,6 +26,13 @@ pub proof fn names_read_back(marks: Inferred) {
   mark_adds_part(to_host, marks.layout, "layout")
   mark_adds_part(to_layout, marks.clock, "clock")
   parts_join([], ',', mark_names(marks))
+
+  spec all = to_layout + mark(marks.clock, "clock")
+  prove all.size == 0 or all[0] == ','
+  prove if all.size > 0 { all == [','] + mark_names(marks) } else { mark_names(marks).size == 0 }
+  prove every name: List<u8> {
+    if name.size > 0 { names.has(name) == all.parts(',').has(name) }
+  }
 }
 
 proof fn mark_adds_part(before: [u8], is_set: Bool, name: [u8]) {
