@@ -10,6 +10,8 @@ pub proof fn lead_is_whole(bytes: [u8], arrival_micros: Int) {
   spec at_host = said.device_number(start).1
   number_is_whole(start)
   host_is_whole(at_host, arrival_micros)
+
+  // The sequence number is spelled as the counter is.
   number_is_whole(said.early_host(at_host, arrival_micros)?.1 else at_host)
 }
 

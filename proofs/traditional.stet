@@ -7,7 +7,6 @@ proof fn only_rfc3339_fits(bytes: [u8], word: [u8], arrival_micros: Int) {
   claim (said.traditional_time(bytes, arrival_micros) is none) == (said.rfc3339(word) is none)
 
   spec first = said.first_word(bytes).0
-  prove first[first.size - 1] == ':'
   prove said.month_named(first) is none
   prove said.year_in_range(first, arrival_micros) is none
 }
