@@ -45,13 +45,13 @@ int main(void) {
 - `mixlog_rewrite` writes the line with no newline or zero byte after it, and `loss` says what it left out. The buffer mustn't overlap the packet.
 - `mixlog_parse` gives the style, priority, time, host, program, structured fields, text and marks. They point into the packet, so keep that until you've dropped the message. Test `time.is_some` before you use the time, since an RFC 5424 sender may give none.
 - There's no result if the message is `empty`, if the arrival time is outside the years 1970 to 9999, if the offset is a day or more, or if there's `no_room` for the header and the marks.
-- There's no state, so any thread may call. A typical rewrite takes under a microsecond. Time and memory grow with the message, and not with the limit: 16 MB of tiny elements takes up to about 500 MB. Running out of memory aborts the process, unless the call is inside `mixlog_TRY`.
+- There's no state, so any thread may call. A typical rewrite takes about a microsecond or less. Time and memory grow with the message, and not with the limit: 16 MB of tiny elements takes up to about 500 MB. Running out of memory aborts the process, unless the call is inside `mixlog_TRY`.
 
 ## The times that it reads
-- RFC 3339, in either style. The zone may be missing, as in `2003-10-11T22:14:15`.
-- In a traditional message, `Oct 11 22:14:15` or `Oct 11 2003 22:14:15`, with or without a fraction. It may go on with a year, a zone, or one of each in either order, as in `Oct 11 22:14:15 PDT 2003`. Each is a whole word, after one or more spaces. A final colon is optional, and always ends the time.
+- RFC 3339, in either style. The zone may be missing, as in `2003-10-11T22:14:15`. In a traditional message, it may have a final colon.
+- In a traditional message, `Oct 11 22:14:15`, `Oct 11 2003 22:14:15` or `2003 Oct 11 22:14:15`, with or without a fraction. It may go on with a year, a zone, or one of each in either order, as in `Oct 11 22:14:15 PDT 2003`. Each is a whole word, after one or more spaces. A final colon is optional, and always ends the time.
 
-A year after the time of day is four digits, from 1970 to one more than the arrival's year in UTC. It counts only if no year came before. A zone is one of these, in capitals, and its name is never written:
+A year that comes first, or after the time of day, is four digits, from 1970 to one more than the arrival's year in UTC. No second year is read. A zone is one of these, in capitals, and its name is never written:
 
 | Zone | Hours from UTC |
 |-|-|
@@ -65,17 +65,41 @@ A year after the time of day is four digits, from 1970 to one more than the arri
 | PST, PDT | -8, -7 |
 | CST, IST, BST | Each names several zones, so it gets your offset and the `offset` mark |
 
+## Routers, switches and firewalls
+    <189>124: core1: 000456: *Jan  5 23:59:01 UTC: %SYS-5-CONFIG_I: Configured
+
+In a traditional message, these words may come before the time, in this order. Each is optional, and is followed by one or more spaces. A word that begins a time is never one of them.
+
+1. A counter: 1 to 10 digits and a colon.
+2. A host and a colon. The host isn't all digits, and doesn't begin with `%`. A lone colon stands for no host.
+3. A sequence number, spelled as the counter is. A number that comes first is always the counter.
+
+A `*` or `.` directly before any traditional time says that the device's clock isn't set or synchronized. The time is read as usual, and marked.
+
+If a host came before the time, only a program is looked for after it. Otherwise a host may follow the time, and a lone colon between that host and a program is a separator, as in `fw1 : %ASA-6-302013: Built`.
+
+A message with no time may still begin with a program, or with a counter and then a program, if the program begins with `%` or has the form `name[id]:`. It's then traditional, with the arrival time and the `time` mark. In any other message with no time, all that follows the priority is text.
+
 ## What it writes
 The marks are the first element of the structured data, and are left out if nothing was inferred.
 
 | Mark | What it means |
 |-|-|
 | `priority` | There was none, so it's 13 (user.notice) |
-| `time` | None could be read, so it's the arrival time, and all that follows the priority is text |
+| `time` | None could be read, so it's the arrival time |
 | `year` | It's the one that puts the message nearest its arrival |
 | `offset` | The time had no zone, or a name that several zones share, so it has the offset that you gave |
 | `host` | No `program:` followed it, so it may be the first word of the text |
 | `layout` | An RFC 5424 header broke off, so the text begins at the part that couldn't be read |
+| `clock` | The sender put a `*` or `.` before the time, so its clock can't be trusted |
+
+The element `device@32473` follows the marks, and `mixlog_parse` gives it too. It has those of these fields that apply, and is left out if none does. When space is tight, it's an ordinary element.
+
+| Field | What it holds |
+|-|-|
+| `arrived` | The arrival time in UTC, if there was a `*` or `.` |
+| `counter` | The counter's digits, as they were sent |
+| `sequence` | The sequence number's digits, as they were sent |
 
 A control character, or a byte that isn't UTF-8, is written in octal, as in `#012`. Unicode's other controls and line breaks are written in hex, as in `#u2028`.
 
@@ -85,6 +109,9 @@ A line that's too long loses the end of its free text. If it's too long with no 
 - A zone that isn't listed isn't known. `22:14:15 AEST: hi` gets your offset, with its mark, and a program called `AEST`.
 - A host or a first word that looks like a year or a listed zone is taken as one, with no mark. So `Oct 11 22:14:15 2000 packets dropped` is filed in the year 2000.
 - A host that a program follows isn't marked, so "Starting backup: done" from a sender that gives neither is read as both.
+- A first word that only looks like a host or a program is taken as one. So `error: Jan  5 23:59:01 is too late` is from a host called `error`, and `items[3]: missing` is from a program called `items`.
+- An uptime such as `1d02h` isn't read as a time, so `31: 1d02h: %LINK-3-UPDOWN: up` is all text. Nor is `key=value` text read.
+- A relay that was built before the `clock` mark takes marks that have it for an ordinary element, and can drop them. Update the later relays first.
 - A leap second counts as no time, so the message gets its arrival time, and its header is text.
 - Only the exact element that this library writes counts as an earlier relay's marks. One that another program has altered, such as by reordering its names, is an ordinary element. It can be dropped, or follow new marks with the same name. If dropping an added field makes it exact again, a second relay reads it as marks, and writes those first.
 - The marks use 32473, the enterprise number for examples, which other software may use too.
@@ -98,9 +125,11 @@ For every message, arrival time, offset and limit, a call ends, and doesn't pani
 
 Of what `mixlog_parse` gives, which is also what `mixlog_rewrite` writes:
 - It refuses an empty message, and an arrival time or an offset that's out of range, each with the right reason. It refuses nothing else.
-- The style is told by the rules in NOTES.md. The priority, and each part of the time that the sender gave, are the sender's. That covers a year or a zone in each of the forms above.
+- The style is told by the rules above and in NOTES.md. The priority, and each part of the time that the sender gave, are the sender's. That covers a year or a zone in each of the forms above.
 - A missing year is the nearest to the arrival of all those from 0 to 9999 that have that day, at the time's own offset, and the earlier in a tie. A missing offset, or that of CST, IST or BST, is yours, a missing time is the arrival, and a missing priority is 13.
-- Each of those four guesses sets its mark. So does a traditional host that no program follows, and an RFC 5424 header that isn't read to its end. There are no other marks, apart from an earlier relay's.
+- Each of those four guesses sets its mark. So does a time with a `*` or `.` before it, a traditional host that no program follows, and an RFC 5424 header that isn't read to its end. There are no other marks, apart from an earlier relay's.
+- The counter, host and sequence number before a time are read by the rules above, and all else before it is a separator or the `*` or `.`. The `device@32473` element has just the fields that apply, in order, with the right values.
+- A message with no time gets a program just when the rules above give it one. All that follows its priority is then in the counter, the names or the text, apart from separators and a dash for no process ID.
 - An RFC 5424 host, program, process ID and message ID are all read, up to the first that the RFC doesn't allow.
 - If the structured data is read to its end, each element that's exactly an earlier relay's marks sets them, wherever it stands.
 - All that follows the time is in the names, the fields, an earlier relay's marks or the text, in order, apart from separators, a dash that stands for a missing part, a value's backslash escapes and the framing at the end. No name, field or text is made up.
@@ -116,7 +145,8 @@ Of the line:
 The claims judge the code by plain definitions that don't call it, and are only as right as those are. said.stet says what priority and time a packet gives, parts.stet how its other parts stand in it, format.stet how a line is spelled, rules.stet what a line may hold, and calendar.stet what a date means. Like the code, they trust Stet's standard library to read a number or a date such as 2003-10-11.
 
 ## What's only tested
-- Where a traditional host and program end and the text begins, and that well-formed structured data is taken apart, including the longest names and the bytes that they may have. The proofs would allow a reader that gave up early on those, and kept the rest as text. Nor can they know what a sender meant: "Starting backup: done" is read as a host and a program, with no mark.
+- Where the host and program after a traditional time end and the text begins, and that well-formed structured data is taken apart, including the longest names and the bytes that they may have. The proofs would allow a reader that gave up early on those, and kept the rest as text. Nor can they know what a sender meant: "Starting backup: done" is read as a host and a program, with no mark.
+- That the `clock` mark lasts through a chain of relays. It's proved that each line has the marks that were read, but only tested that the next relay reads that line's structured data to its end.
 - That an earlier relay's marks are kept if the structured data breaks off after them.
 - That format.stet's spelling is RFC 5424's, by the examples in the RFC, and that a second relay leaves a line as it is, apart from the altered marks under Limits.
 - The C side: the collector, calls from several threads, and messages of 16 MB. No proof limits how long a call takes.

@@ -1,4 +1,4 @@
-// What a packet says, by the rules in NOTES.md, for claims to judge the readers by. It guesses
+// What a packet says, by README.md and NOTES.md, for claims to judge the readers by. It guesses
 // nothing, calls none of the code that reads messages, and none of it is built.
 
 import time
