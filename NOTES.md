@@ -1,7 +1,7 @@
 # Notes
 
 ## Open questions
-- **Is a lone colon a separator if no host stands directly before it?** It's taken as text in `core1: Jan  5 23:59:01 : %SYS-5-RELOAD: now`, where only a program is looked for after the time, and in `Jan  5 23:59:01 - : su: hi`, where the dash isn't a host. Nothing is lost, but neither gets a program.
+- **What should become of a sender's name that RFC 5424 can't carry as a host?** That's a lone `-`, a name of over 255 bytes, or one with a byte outside `!` to `~`, as an inventory's `Main firewall` or `büro-fw` has. It's taken as no name, so the message still goes out, with `-` and no `sender` mark, and the call doesn't fail. Written as it is, it could split the line or forge its header (rules 1, 6 and 8). Shortened or respelled, it could name another device, and refusing it would lose the message.
 
 ## Rules that must always hold
 1. One message never becomes two lines, whatever line breaks it contains.
@@ -14,6 +14,9 @@
 8. A second relay leaves a line as it is. The one exception is an altered marks element: `[a][inferred@32473 parts="year" more="1"]` can be cut to end in exact marks, which a second relay then moves to the front or merges.
 9. A time that its sender flagged with `*` or `.` never goes out without the `clock` mark, at any limit and through any number of relays. No other time gets that mark, unless an earlier relay set it.
 10. Nothing before the time is lost from a message that fits, apart from separators.
+11. A host that's read from the message is never replaced, even one with the `host` mark. An RFC 5424 message keeps the host that it came with, even `-`.
+12. A host that came from the collector never goes out without the `sender` mark. No other message gets that mark, unless an earlier relay set it.
+13. With no name, or an empty one, no host is filled in, and callers that give no name need no change to their source.
 
 ## Other rules
 - Line feeds, carriage returns and zero bytes at the end of a message are framing, and are dropped. A message with nothing else is empty.
@@ -26,8 +29,9 @@
 - A time keeps its sender's offset. Its fraction is cut to microseconds, and written with 0, 3 or 6 digits.
 - After a traditional time, `name:` and a space, or `name[id]:`, is the program. One word before that is the host, so "Starting backup: done" from a sender that gives neither is read as both. A host that a program follows is never marked.
 - A lone `-` is never a name. In `- su[-]: hi` it means that there's no host and no process ID. In any other place in a traditional message, it's text, so a message that begins `-: Jan  5 23:59:01` has no time.
+- After the time, a lone colon with no host directly before it is text, as in `core1: Jan  5 23:59:01 : %SYS-5-RELOAD: now` and `Jan  5 23:59:01 - : su: hi`. No program is read after it, even if the collector gives a name.
 - Before the time, a host that ends in `::` still needs its own colon, as in `2001:db8:::`.
-- The `id` in `name[id]:` may be empty or a dash, with or without a time before it. There's then no process ID.
+- The `id` in `name[id]:` may be empty or a dash, with or without a time before it. There's then no process ID, so `su[]:` is the program `su`.
 - A `*` or `.` before something that isn't a time sets no mark.
 - Structured fields are read only from RFC 5424 messages. Brackets in any other are text. A `device@32473` that arrives in one is an ordinary element.
 - A name that's too long for RFC 5424 isn't shortened. The text begins there instead.
