@@ -101,6 +101,7 @@ pub spec fn has_marks(inferred: Inferred) -> Bool {
     or inferred.host
     or inferred.layout
     or inferred.clock
+    or inferred.sender
 }
 
 pub spec fn marks(inferred: Inferred) -> [u8] {
@@ -117,6 +118,7 @@ pub spec fn mark_names(inferred: Inferred) -> [u8] {
     + mark(inferred.host, "host")
     + mark(inferred.layout, "layout")
     + mark(inferred.clock, "clock")
+    + mark(inferred.sender, "sender")
   names.strip_prefix(",") else []
 }
 

@@ -59,6 +59,8 @@ pub data Inferred {
   layout: Bool = false,
   // The sender put a `*` or `.` before its time, so its clock isn't set or synchronized.
   clock: Bool = false,
+  // The message had no host, so it has the collector's name for its sender.
+  sender: Bool = false,
 }
 
 // A line carries its marks as [inferred@32473 parts="year,offset"].
@@ -84,6 +86,7 @@ pub fn Inferred.names(self) -> Text {
   add_name(edit out, "host", @host)
   add_name(edit out, "layout", @layout)
   add_name(edit out, "clock", @clock)
+  add_name(edit out, "sender", @sender)
   out
 }
 
@@ -106,6 +109,7 @@ fn Element.marks(self) -> Inferred? {
     host: names.has("host"),
     layout: names.has("layout"),
     clock: names.has("clock"),
+    sender: names.has("sender"),
   }
 
   prove every sent: Inferred {
@@ -131,6 +135,7 @@ pub fn marks_in(elements: [Element]) -> Inferred {
     host: all.any(marks => marks.host),
     layout: all.any(marks => marks.layout),
     clock: all.any(marks => marks.clock),
+    sender: all.any(marks => marks.sender),
   }
 }
 

@@ -133,6 +133,7 @@ test "every set of marks is read back, and outlasts the text and the fields" {
     host: each(false, true),
     layout: each(false, true),
     clock: each(false, true),
+    sender: each(false, true),
   }
 
   var names = List<Text>()
@@ -143,6 +144,7 @@ test "every set of marks is read back, and outlasts the text and the fields" {
   if marks.host { names.push("host") }
   if marks.layout { names.push("layout") }
   if marks.clock { names.push("clock") }
+  if marks.sender { names.push("sender") }
   if names.is_empty() { return }
 
   head = "<0>1 - h p - - [inferred@32473 parts=\"{names.join(",")}\"]"
@@ -309,7 +311,7 @@ test "a firewall may put a lone colon before its program" {
   )
 }
 
-test "an earlier relay's clock mark is kept, and comes last" {
+test "an earlier relay's clock mark is kept, and comes after layout" {
   expect_line(
     `<30>1 2027-01-05T23:59:01 web1 app - - [a b="c"][inferred@32473 parts="layout,clock"] hi`,
     `<30>1 2027-01-05T23:59:01+01:00 web1 app - - [inferred@32473 parts="offset,layout,clock"][a b="c"] hi`,
@@ -453,4 +455,15 @@ test "any other message with no time is all text" {
   )
   found = parse("<13>{text}", now, 0)
   expect found.style is :unrecognized and found.elements.is_empty() and found.text == text.bytes
+}
+
+test "an earlier relay's sender mark is kept, and comes last" {
+  expect_line(
+    `<30>1 2027-01-05T23:59:01Z fw1 app - - [a b="c"][inferred@32473 parts="year,sender"] hi`,
+    `<30>1 2027-01-05T23:59:01Z fw1 app - - [inferred@32473 parts="year,sender"][a b="c"] hi`,
+  )
+  expect_line(
+    `<30>1 2027-01-05T23:59:01 fw1 - - - [inferred@32473 parts="sender"][inferred@32473 parts="clock"]`,
+    `<30>1 2027-01-05T23:59:01+01:00 fw1 - - - [inferred@32473 parts="offset,clock,sender"]`,
+  )
 }

@@ -213,6 +213,7 @@ pub spec fn marks_in(elements: [Element]) -> Inferred {
     host: has_mark(elements, marks => marks.host),
     layout: has_mark(elements, marks => marks.layout),
     clock: has_mark(elements, marks => marks.clock),
+    sender: has_mark(elements, marks => marks.sender),
   }
 }
 

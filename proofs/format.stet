@@ -11,6 +11,7 @@ pub proof fn names_read_back(marks: Inferred) {
   claim names.has("host") == marks.host
   claim names.has("layout") == marks.layout
   claim names.has("clock") == marks.clock
+  claim names.has("sender") == marks.sender
 
   spec to_priority = mark(marks.priority, "priority")
   spec to_time = to_priority + mark(marks.time, "time")
@@ -18,6 +19,7 @@ pub proof fn names_read_back(marks: Inferred) {
   spec to_offset = to_year + mark(marks.offset, "offset")
   spec to_host = to_offset + mark(marks.host, "host")
   spec to_layout = to_host + mark(marks.layout, "layout")
+  spec to_clock = to_layout + mark(marks.clock, "clock")
   mark_adds_part([], marks.priority, "priority")
   mark_adds_part(to_priority, marks.time, "time")
   mark_adds_part(to_time, marks.year, "year")
@@ -25,9 +27,10 @@ pub proof fn names_read_back(marks: Inferred) {
   mark_adds_part(to_offset, marks.host, "host")
   mark_adds_part(to_host, marks.layout, "layout")
   mark_adds_part(to_layout, marks.clock, "clock")
+  mark_adds_part(to_clock, marks.sender, "sender")
   parts_join([], ',', mark_names(marks))
 
-  spec all = to_layout + mark(marks.clock, "clock")
+  spec all = to_clock + mark(marks.sender, "sender")
   prove all.size == 0 or all[0] == ','
   prove if all.size > 0 { all == [','] + mark_names(marks) } else { mark_names(marks).size == 0 }
   prove every name: List<u8> {

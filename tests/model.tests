@@ -217,6 +217,7 @@ fn names_of(marks: Inferred) -> List<Str> {
     ("host", marks.host),
     ("layout", marks.layout),
     ("clock", marks.clock),
+    ("sender", marks.sender),
   ]
 
   all.filter_map(((name, is_set)) => if is_set { name } else { none })
