@@ -147,7 +147,8 @@ fn add_name(edit out: Text, name: Str, is_set: Bool) {
   out.add(name)
 }
 
-// Its names and its text point into the bytes that it was read from.
+// Its names and its text point into the bytes that it was read from. A host that the collector gave
+// points into the collector's name.
 pub data Message {
   style: Style,
   facility: Facility,
@@ -193,4 +194,14 @@ pub fn Message.with_elements(take self, take sent: List<Element>) -> Message {
 pub fn Message.with_text(take self, text: [u8]) -> Message {
   rest = text.strip_prefix(bom)
   Message { ..self, has_bom: rest is not none, text: rest else text }
+}
+
+// Makes the collector's name the host of a message that has none and isn't RFC 5424. A name that
+// RFC 5424 can't carry counts as none, since it could split the line or forge its header.
+pub fn Message.with_sender(take self, name: [u8]) -> Message {
+  if name.is_empty() or @style is :rfc5424 or not @host.is_empty() { return self }
+
+  host = name.utf8() else return self
+  if not is_word(host, max_host) { return self }
+  Message { ..self, host, inferred: Inferred { ..@inferred, sender: true } }
 }

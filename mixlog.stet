@@ -65,6 +65,19 @@ export fn parse(packet: [u8], arrival_micros: Int, offset_minutes: Int) -> Messa
   found
 }
 
+// Reads one message as `parse` does. `sender` is your name for whoever sent it. If the message
+// isn't RFC 5424 and has no host, that becomes its host, with the `sender` mark. A name counts as
+// none unless it's 1 to 255 bytes from `!` to `~`, and isn't a lone dash. The result points into
+// `packet` and `sender`.
+export fn parse_from(
+  packet: [u8],
+  arrival_micros: Int,
+  offset_minutes: Int,
+  sender: [u8],
+) -> Message fails Problem {
+  parse(packet, arrival_micros, offset_minutes).with_sender(sender)
+}
+
 // Why a message can't be read, if it can't.
 spec fn refusal(packet: [u8], arrival_micros: Int, offset_minutes: Int) -> Problem? {
   if not 0 <= arrival_micros < 253_402_300_800_000_000 { return :bad_arrival_time }

@@ -467,3 +467,57 @@ test "an earlier relay's sender mark is kept, and comes last" {
     `<30>1 2027-01-05T23:59:01+01:00 fw1 - - - [inferred@32473 parts="offset,clock,sender"]`,
   )
 }
+
+// Messages from which no host is read, though they aren't RFC 5424.
+const hostless: [Str] = [
+  "<166>2027-01-05T23:59:01Z: %ASA-6-302013: Built",
+  "<187>9: *Mar  1 00:00:48.123: %LINK-3-UPDOWN: Gi0/1 up",
+  "<189>: 2027 Jan  5 23:59:01 UTC: %ETHPORT-5-IF_UP: up",
+  "<34>Jan  5 23:59:01 - su[77]: failed",
+  "<34>Jan  5 23:59:01",
+  "<166>%ASA-6-302013: Built",
+  "<34>1 apple fell",
+  "link is down",
+]
+
+test "the sender's name becomes a missing host, with its mark, and nothing else changes" {
+  packet = each(hostless)
+  name = each("192.0.2.7", "2001:db8::7", "fw1.example.net", "--", `a"]\[=`, "h".repeat(255))
+  var expected = parse(packet, now, 60)
+  expected.host = name
+  expected.inferred.sender = true
+  expect parse_from(packet, now, 60, name) == expected
+}
+
+test "the sender's name never replaces a host, or an RFC 5424 dash" {
+  packet = each(
+    "<189>core1: Jan  5 23:59:01 UTC: %SYS-5-RELOAD: now",
+    "<13>Jan  5 23:59:01 web1 disk is full",
+    "<13>Jan  5 23:59:01 192.0.2.7 su: hi",
+    "<30>1 2027-01-05T23:59:01Z - app - - - hi",
+    "<30>1 2027-01-05T23:59:01Z",
+    "<30>1 - büro app - - - hi",
+    `<30>1 - - app - - [inferred@32473 parts="sender"] hi`,
+  )
+  expect parse_from(packet, now, 60, "192.0.2.7") == parse(packet, now, 60)
+}
+
+test "a name that's empty, or that RFC 5424 can't carry, counts as none" {
+  packet = each(hostless)
+  name = each("", "-", "Main firewall", "büro-fw", "fw1\n", "fw1\0", " fw1", "h".repeat(256))
+  expect parse_from(packet, now, 60, name) == parse(packet, now, 60)
+}
+
+test "a name may have any printable byte, and no other" {
+  byte = u8(each(0..256))
+  name = concat(["a", [byte], "b"])
+  found = parse_from("link is down", now, 60, name)
+  expect found.inferred.sender == (33 <= byte <= 126)
+  expect if found.inferred.sender { found.host.bytes == name } else { found.host == "" }
+}
+
+test "a name doesn't change what's refused" {
+  expect parse_from("\r\n", now, 0, "fw1") fails :empty
+  expect parse_from("hi", -1, 0, "fw1") fails :bad_arrival_time
+  expect parse_from("hi", now, 1440, "fw1") fails :bad_offset
+}
