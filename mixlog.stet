@@ -162,7 +162,19 @@ export fn rewrite(
     succeeds
   }
 
-  entry = parse(packet, arrival_micros, offset_minutes)
+  rewrite_from(packet, arrival_micros, offset_minutes, [], edit buffer)
+}
+
+// Reads one message as `parse_from` does, and writes it as `rewrite` does. The buffer mustn't
+// overlap the packet or the name.
+export fn rewrite_from(
+  packet: [u8],
+  arrival_micros: Int,
+  offset_minutes: Int,
+  sender: [u8],
+  edit buffer: [u8],
+) -> Written fails Problem {
+  entry = parse_from(packet, arrival_micros, offset_minutes, sender)
   fitted = line.within(entry, buffer.size) catch e { fail Problem.no_room(e.needed) }
   buffer[..fitted.text.size].copy_from(fitted.text)
   Written { size: fitted.text.size, loss: fitted.loss }

@@ -521,3 +521,102 @@ test "a name doesn't change what's refused" {
   expect parse_from("hi", -1, 0, "fw1") fails :bad_arrival_time
   expect parse_from("hi", now, 1440, "fw1") fails :bad_offset
 }
+
+fn relayed_from(name: Str, packet: Str, limit: Size = 480) -> (Text, Loss) {
+  var buffer = List.filled(limit, u8(0))
+  written = rewrite_from(packet, now, 60, name, edit buffer)
+  (buffer[..written.size].utf8() else panic("the line isn't UTF-8"), written.loss)
+}
+
+// Expects this line, that `parse_from` gives the parts and the marks that are in it, and that a
+// second relay leaves it as it is, though it has its own name for the first.
+fn expect_named_line(packet: Str, expected: Str, name: Str = "192.0.2.7") {
+  expect relayed_from(name, packet) == (expected, :nothing)
+  expect Message { ..parse_from(packet, now, 60, name), style: :rfc5424 } == parse(expected, 0, 0)
+  expect relayed_from("relay1", expected) == (expected, :nothing)
+}
+
+test "a message with a time and no host goes out with the sender's name" {
+  expect_named_line(
+    "<166>2027-01-05T23:59:01Z: %ASA-6-302013: Built",
+    `<166>1 2027-01-05T23:59:01Z 192.0.2.7 %ASA-6-302013 - - [inferred@32473 parts="sender"] Built`,
+  )
+  expect_named_line(
+    "<187>9: *Mar  1 00:00:48.123: %LINK-3-UPDOWN: Gi0/1 up",
+    `<187>1 2027-03-01T00:00:48.123+01:00 192.0.2.7 %LINK-3-UPDOWN - - [inferred@32473 parts="year,offset,clock,sender"][device@32473 arrived="2027-01-06T00:00:00Z" counter="9"] Gi0/1 up`,
+  )
+  expect_named_line(
+    "<34>Jan  5 23:59:01 - su[77]: failed",
+    `<34>1 2027-01-05T23:59:01+01:00 192.0.2.7 su 77 - [inferred@32473 parts="year,offset,sender"] failed`,
+  )
+}
+
+const nameless = "<166>%ASA-6-302013: Built"
+
+test "a message with no time gets the name too, keeps its style, and has no host mark" {
+  expect_named_line(
+    nameless,
+    `<166>1 2027-01-06T00:00:00Z 192.0.2.7 %ASA-6-302013 - - [inferred@32473 parts="time,sender"] Built`,
+  )
+  expect_named_line(
+    "link is down",
+    `<13>1 2027-01-06T00:00:00Z 192.0.2.7 - - - [inferred@32473 parts="priority,time,sender"] link is down`,
+  )
+  expect parse_from(nameless, now, 60, "192.0.2.7").style is :traditional
+  expect parse_from("link is down", now, 60, "192.0.2.7").style is :unrecognized
+}
+
+test "a message with a host of its own goes out with that" {
+  expect_named_line(
+    "<189>core1: Jan  5 23:59:01 UTC: %SYS-5-RELOAD: now",
+    `<189>1 2027-01-05T23:59:01Z core1 %SYS-5-RELOAD - - [inferred@32473 parts="year"] now`,
+  )
+  expect_named_line(
+    "<13>Jan  5 23:59:01 web1 disk is full",
+    `<13>1 2027-01-05T23:59:01+01:00 web1 - - - [inferred@32473 parts="year,offset,host"] disk is full`,
+  )
+}
+
+test "an RFC 5424 message goes out the same with a name and without" {
+  name = each("192.0.2.7", "")
+  from_device = "<30>1 2027-01-05T23:59:01Z - app - - - hi"
+  expect_named_line(from_device, from_device, name)
+  expect_named_line(
+    `<30>1 2027-01-05T23:59:01Z fw1 app - - [a b="c"][inferred@32473 parts="year,sender"] hi`,
+    `<30>1 2027-01-05T23:59:01Z fw1 app - - [inferred@32473 parts="year,sender"][a b="c"] hi`,
+    name,
+  )
+}
+
+test "a lone colon with no host directly before it is text, even with a name" {
+  expect_named_line(
+    "<189>core1: Jan  5 23:59:01 : %SYS-5-RELOAD: now",
+    `<189>1 2027-01-05T23:59:01+01:00 core1 - - - [inferred@32473 parts="year,offset,host"] : %SYS-5-RELOAD: now`,
+  )
+  expect_named_line(
+    "<189>Jan  5 23:59:01 : %SYS-5-RELOAD: now",
+    `<189>1 2027-01-05T23:59:01+01:00 192.0.2.7 - - - [inferred@32473 parts="year,offset,sender"] : %SYS-5-RELOAD: now`,
+  )
+}
+
+test "the name may be a domain name or an IPv6 address" {
+  name = each("fw1.example.net", "2001:db8::7")
+  after_host = `%ASA-6-302013 - - [inferred@32473 parts="time,sender"] Built`
+  expect_named_line(nameless, "<166>1 2027-01-06T00:00:00Z {name} {after_host}", name)
+}
+
+test "with no name that can be used, the host is a dash" {
+  expected = `<166>1 2027-01-06T00:00:00Z - %ASA-6-302013 - - [inferred@32473 parts="time"] Built`
+  expect_line(nameless, expected)
+  expect_named_line(nameless, expected, each("", "-", "fw1 su - - -", "fw1\n<0>1"))
+}
+
+test "when space is tight, the sender's name and its mark are part of the header" {
+  name = "192.0.2.7"
+  head =
+    `<166>1 2027-01-06T00:00:00Z 192.0.2.7 %ASA-6-302013 - - [inferred@32473 parts="time,sender"]`
+  expect relayed_from(name, nameless, 98) == ("{head} Built", :nothing)
+  expect relayed_from(name, nameless, 96) == ("{head} Bui", :text)
+  expect relayed_from(name, nameless, 92) == (head, :text)
+  expect relayed_from(name, nameless, 91) fails :no_room(92)
+}

@@ -18,6 +18,16 @@ fn relayed(packet: [u8], limit: Size, arrival: Int = now, offset: Int = 0) -> Te
   buffer[..written.size].utf8() else panic("the line isn't UTF-8")
 }
 
+fn relayed_from(name: [u8], packet: [u8], limit: Size) -> Text? {
+  var buffer = List.filled(limit, u8(0))
+  written = mixlog.rewrite_from(packet, now, 0, name, edit buffer) catch e {
+    expect e is :no_room(_) | :empty
+    return none
+  }
+
+  buffer[..written.size].utf8() else panic("the line isn't UTF-8")
+}
+
 // A character, as it's sent and written in the free text and in a value.
 table Glyph | sent: Str  | in_text: Str | sent_in_value: Str | in_value: Str {
   letter    | "x"        | "x"          | "x"                | "x"
@@ -438,4 +448,53 @@ test "just a flagged time has the clock mark, at any limit and through any relay
       expect mixlog.parse(line, now, 0).inferred.clock == (gear.flag is not :unflagged)
     }
   }
+}
+
+test "just a missing host gets the name and its mark, at any limit and through any relays" (
+  gear: Gear,
+  text: Glyphs,
+  cuts: Cuts,
+) {
+  late_host = if gear.host is :after_time | :before_colon { "core1 " } else { "" }
+  separator = if gear.host is :before_colon { ": " } else { "" }
+  packet = "{gear.opening()} {late_host}{separator}%A-1: {plain(text)}"
+  expected = if gear.host is :nowhere { ("fw1", true) } else { ("core1", false) }
+  expect relayed_from("fw1", packet, 255) is not none
+
+  for limit in 0..256 {
+    var line = relayed_from("fw1", packet, limit) else continue
+    expect host_and_mark(line) == expected
+    for cut in cuts {
+      line = relayed_from("relay1", line, line.size - cut % line.size) else break
+      expect host_and_mark(line) == expected
+    }
+  }
+}
+
+fn host_and_mark(line: Str) -> (Str, Bool) {
+  found = mixlog.parse(line, now, 0)
+  (found.host, found.inferred.sender)
+}
+
+type NameParts = List<Part> where it.size <= 3
+
+test "no name splits a jumble's line, or changes more in it than a missing host and its mark" (
+  opening: OpeningIndex,
+  parts: List<Part>,
+  name_parts: NameParts,
+) {
+  (packet, name) = (jumble(openings[opening], parts), jumble("", name_parts))
+  limit = 6 * packet.size + 480
+  unnamed = relayed(packet, limit) else return
+  line = relayed_from(name, packet, limit) else panic("the name cost the message its line")
+
+  var expected = mixlog.parse(unnamed, now, 0)
+  is_usable = name is not [] | ['-'] and name.all(byte => 33 <= byte <= 126)
+  if is_usable and expected.host == "" and mixlog.parse(packet, now, 0).style is not :rfc5424 {
+    expected.host = name.utf8() else panic("the name isn't UTF-8")
+    expected.inferred.sender = true
+  }
+
+  expect mixlog.parse(line, now, 0) == expected
+  expect relayed_from("relay1", line, line.size) == line
 }
