@@ -1,9 +1,11 @@
 // Receives syslog datagrams on the loopback address, and prints each as one line of RFC 5424.
+// A message that needs a host gets the address that it came from.
 #include <arpa/inet.h>
 #include <errno.h>
 #include <inttypes.h>
 #include <stdio.h>
 #include <stdlib.h>
+#include <string.h>
 #include <sys/socket.h>
 #include <time.h>
 #include "mixlog.h"
@@ -69,8 +71,12 @@ static void report(mixlog_Problem problem) {
   }
 }
 
-static void relay(mixlog_Bytes packet, int64_t offset, mixlog_MutableBytes line) {
-  mixlog_WrittenOrProblem result = mixlog_rewrite(packet, now_micros(), offset, line);
+static void relay(mixlog_Bytes packet, struct in_addr from, int64_t offset, mixlog_MutableBytes line) {
+  char name[INET_ADDRSTRLEN];
+  if (!inet_ntop(AF_INET, &from, name, sizeof name)) die("inet_ntop");
+  mixlog_Bytes sender = {(const uint8_t *)name, strlen(name)};
+
+  mixlog_WrittenOrProblem result = mixlog_rewrite_from(packet, now_micros(), offset, sender, line);
   if (result.kind == mixlog_WrittenOrProblem_failed) {
     report(result.failed);
     return;
@@ -95,9 +101,11 @@ int main(int argc, char **argv) {
   int fd = listen_on(port);
   for (; count > 0; count--) {
     static uint8_t packet[MAX_DATAGRAM];
-    ssize_t size = recv(fd, packet, sizeof packet, 0);
-    if (size < 0) die("recv");
-    relay((mixlog_Bytes){packet, (size_t)size}, offset, line);
+    struct sockaddr_in from;
+    socklen_t from_size = sizeof from;
+    ssize_t size = recvfrom(fd, packet, sizeof packet, 0, (struct sockaddr *)&from, &from_size);
+    if (size < 0) die("recvfrom");
+    relay((mixlog_Bytes){packet, (size_t)size}, from.sin_addr, offset, line);
   }
 
   free(line.data);

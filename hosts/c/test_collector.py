@@ -4,10 +4,14 @@ import os
 import shutil
 import socket
 import subprocess
+import sys
 import unittest
 from datetime import datetime, timedelta, timezone
 
 COLLECTOR = os.environ["COLLECTOR"]
+
+NAMELESS = b"<166>2027-01-05T23:59:01Z: %ASA-6-302013: Built"
+NAMED = '<166>1 2027-01-05T23:59:01Z {} %ASA-6-302013 - - [inferred@32473 parts="sender"] Built'
 
 
 def collect(packets, limit=480, offset=0):
@@ -34,6 +38,24 @@ class CollectorTest(unittest.TestCase):
         lines, _ = collect([f"<34>{sent:%b %d %H:%M:%S} gate su: hi".encode()], offset=330)
         stamp = sent.isoformat(timespec="seconds")
         self.assertEqual(lines, [f'<34>1 {stamp} gate su - - [inferred@32473 parts="year,offset"] hi'])
+
+    def test_sender_is_named_by_its_address(self):
+        lines, _ = collect([NAMELESS], offset=60)
+        self.assertEqual(lines, [NAMED.format("127.0.0.1")])
+
+    @unittest.skipUnless(sys.platform == "linux", "other systems may have only one loopback address")
+    def test_each_datagram_gets_its_own_address(self):
+        def send_from(address):
+            def send(port):
+                with socket.socket(socket.AF_INET, socket.SOCK_DGRAM) as sender:
+                    sender.bind((address, 0))
+                    sender.sendto(NAMELESS, ("127.0.0.1", port))
+
+            return send
+
+        addresses = ["127.100.200.254", "127.0.0.2"]
+        lines, _ = collect([send_from(address) for address in addresses])
+        self.assertCountEqual(lines, [NAMED.format(address) for address in addresses])
 
     def test_no_line_break_makes_a_second_line(self):
         text = "a\nb\rc\vd\fe\x1cf\x85g\u2028h\u2029i".encode()

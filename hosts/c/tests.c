@@ -60,6 +60,38 @@ static void test_device_fields(void) {
   mixlog_drop_Message(&result.ok);
 }
 
+// Expects this host from both calls, with the sender mark unless it's empty.
+static void expect_host(mixlog_Bytes name, const char *host) {
+  mixlog_Bytes packet = bytes("<166>2027-01-05T23:59:01Z: %ASA-6-302013: Built");
+  mixlog_MessageOrProblem parsed = mixlog_parse_from(packet, NEW_YEAR, 60, name);
+  EXPECT(parsed.kind == mixlog_MessageOrProblem_ok);
+  EXPECT(EQUALS(parsed.ok.host, host) && parsed.ok.inferred.sender == (*host != 0));
+  mixlog_drop_Message(&parsed.ok);
+
+  char expected[480];
+  snprintf(expected, sizeof expected, "<166>1 2027-01-05T23:59:01Z %s %%ASA-6-302013 - - %s Built",
+           *host ? host : "-", *host ? "[inferred@32473 parts=\"sender\"]" : "-");
+  uint8_t buffer[480];
+  mixlog_WrittenOrProblem written =
+      mixlog_rewrite_from(packet, NEW_YEAR, 60, name, (mixlog_MutableBytes){buffer, sizeof buffer});
+  EXPECT(written.kind == mixlog_WrittenOrProblem_ok);
+  mixlog_Bytes line = {buffer, (size_t)written.ok.size};
+  EXPECT(EQUALS(line, expected));
+}
+
+static void test_sender_names(void) {
+  expect_host(bytes("192.0.2.7"), "192.0.2.7");
+  expect_host((mixlog_Bytes){NULL, 0}, "");
+  expect_host(bytes("b\xfcro"), "");  // A name that isn't UTF-8 mustn't stop the program.
+
+  enum { SIZE = 16 << 20 };
+  uint8_t *huge = malloc(SIZE);
+  EXPECT(huge);
+  memset(huge, 'h', SIZE);
+  expect_host((mixlog_Bytes){huge, SIZE}, "");
+  free(huge);
+}
+
 // Each limit gives a start of the same line, and leaves the rest of the buffer alone.
 static void *test_every_limit(void *unused) {
   size_t whole = strlen(OLD_REWRITTEN), needed = (size_t)(strchr(OLD_REWRITTEN, ']') + 1 - OLD_REWRITTEN);
@@ -119,6 +151,11 @@ static void test_huge(const char *start, const char *piece, const char *end, mix
       mixlog_rewrite(bytes(packet), NEW_YEAR, 0, (mixlog_MutableBytes){buffer, sizeof buffer});
   EXPECT(result.kind == mixlog_WrittenOrProblem_ok && result.ok.loss == loss);
   EXPECT(!memchr(buffer, '\n', (size_t)result.ok.size));
+
+  result = mixlog_rewrite_from(bytes(packet), NEW_YEAR, 0, bytes("fw1"),
+                               (mixlog_MutableBytes){buffer, sizeof buffer});
+  EXPECT(result.kind == mixlog_WrittenOrProblem_ok && result.ok.loss == loss);
+  EXPECT(!memchr(buffer, '\n', (size_t)result.ok.size));
   free(packet);
 }
 
@@ -126,6 +163,7 @@ int main(void) {
   test_traditional_parts();
   test_structured_fields();
   test_device_fields();
+  test_sender_names();
   test_every_limit(NULL);
   test_threads();
   test_refusals();
