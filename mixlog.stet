@@ -8,7 +8,7 @@ import ./line { Loss }
 import ./message { Message, Priority, Inferred }
 import ./modern
 import ./parts
-import ./rules { is_one_line }
+import ./rules { can_be_host, is_one_line }
 import ./said
 import ./stamp { Offset }
 import ./traditional
@@ -75,6 +75,36 @@ export fn parse_from(
   offset_minutes: Int,
   sender: [u8],
 ) -> Message fails Problem {
+  claim terminates
+  claim fails == (refusal(packet, arrival_micros, offset_minutes) is not none)
+  claim if fails Problem(problem) { refusal(packet, arrival_micros, offset_minutes) == problem }
+
+  // Only the host and its mark may differ from what `parse` gives, so its claims cover the rest.
+  claim if succeeds {
+    unnamed = parse(packet, arrival_micros, offset_minutes)
+    if not said.is_rfc5424(said.body(packet)) and unnamed.host.size == 0 and can_be_host(sender) {
+      result.host.bytes == sender
+        and result == Message {
+          ..unnamed,
+          host: result.host,
+          inferred: Inferred { ..unnamed.inferred, sender: true },
+        }
+    } else {
+      result == unnamed
+    }
+  }
+
+  // The collector's word never replaces the sender's, or passes for it.
+  claim if succeeds {
+    own_host = parse(packet, arrival_micros, offset_minutes).host
+    result.host == own_host or (own_host.size == 0 and result.inferred.sender)
+  }
+
+  // Nor does the sender's word pass for the collector's.
+  claim if succeeds and result.inferred.sender and result.style is not :rfc5424 {
+    sender.size > 0 and result.host.bytes == sender and not result.inferred.host
+  }
+
   parse(packet, arrival_micros, offset_minutes).with_sender(sender)
 }
 
@@ -174,6 +204,37 @@ export fn rewrite_from(
   sender: [u8],
   edit buffer: [u8],
 ) -> Written fails Problem {
+  claim terminates
+  claim if succeeds {
+    result.size <= buffer.size and is_one_line(buffer[..result.size])
+  }
+
+  claim if succeeds { is_utf8(buffer[..result.size]) }
+
+  // So the claims on `line.within` hold of what C is given.
+  claim if succeeds {
+    expected = line.within(parse_from(packet, arrival_micros, offset_minutes, sender), buffer.size)
+    buffer[..result.size] == expected.text.bytes and result.loss == expected.loss
+  }
+
+  claim if fails Problem(problem) {
+    match refusal(packet, arrival_micros, offset_minutes) {
+      some(reason) => problem == reason
+      none => problem is :no_room(_)
+    }
+  }
+
+  claim if succeeds { refusal(packet, arrival_micros, offset_minutes) is none }
+  claim if fails { buffer == old buffer }
+  claim if fails :no_room(needed) {
+    needed == format.with_data(parse_from(packet, arrival_micros, offset_minutes, sender), []).size
+  }
+
+  claim if parse_from(packet, arrival_micros, offset_minutes, sender) returns parsed
+      and line.within(parsed, buffer.size) returns _ {
+    succeeds
+  }
+
   entry = parse_from(packet, arrival_micros, offset_minutes, sender)
   fitted = line.within(entry, buffer.size) catch e { fail Problem.no_room(e.needed) }
   buffer[..fitted.text.size].copy_from(fitted.text)

@@ -21,6 +21,11 @@ pub spec fn is_printable(bytes: [u8]) -> Bool {
   every byte in bytes { ' ' <= byte <= '~' }
 }
 
+// Whether RFC 5424 can carry this as a host. A lone dash would say that there's none.
+pub spec fn can_be_host(name: [u8]) -> Bool {
+  1 <= name.size <= 255 and name != "-" and every byte in name { '!' <= byte <= '~' }
+}
+
 // Whether a cut before `end` would leave each character and each escape whole.
 pub spec fn can_cut(line: [u8], end: Int) -> Bool {
   line.is_boundary(end) and every start in 0..end { start + escape_length(line, start) <= end }
