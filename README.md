@@ -5,7 +5,7 @@ A library for C that reads traditional and RFC 5424 syslog messages, and writes 
     stet release mixlog.stet --lib c -o dist/c
     cc -O2 -iquote dist/c hosts/c/collector.c dist/c/libmixlog.a -pthread -o dist/collector
 
-That's a small collector, which listens on the loopback address. Here it takes one datagram on port 5514, with a limit of 480 bytes, from a sender that's 60 minutes ahead of UTC:
+That's a small collector, which listens on the loopback address, and names each sender by its address. Here it takes one datagram on port 5514, with a limit of 480 bytes, from a sender that's 60 minutes ahead of UTC:
 
     dist/collector 5514 480 60 1 &
     sleep 1; bash -c 'echo "<34>Dec 31 23:59:58 gate su[77]: failed" > /dev/udp/127.0.0.1/5514'
@@ -46,6 +46,25 @@ int main(void) {
 - `mixlog_parse` gives the style, priority, time, host, program, structured fields, text and marks. They point into the packet, so keep that until you've dropped the message. Test `time.is_some` before you use the time, since an RFC 5424 sender may give none.
 - There's no result if the message is `empty`, if the arrival time is outside the years 1970 to 9999, if the offset is a day or more, or if there's `no_room` for the header and the marks.
 - There's no state, so any thread may call. A typical rewrite takes about a microsecond or less. Time and memory grow with the message, and not with the limit: 16 MB of tiny elements takes up to about 500 MB. Running out of memory aborts the process, unless the call is inside `mixlog_TRY`.
+
+## Name the sender
+Many devices put no host in their messages. `mixlog_rewrite_from` and `mixlog_parse_from` also take your name for the sender, such as its address, the answer to a reverse lookup or its entry in your inventory. In the program above:
+
+```c
+const uint8_t name[] = "192.0.2.7";
+mixlog_Bytes sender = {name, sizeof name - 1};  // The size leaves out the zero byte.
+
+written = mixlog_rewrite_from(packet, arrival, offset, sender, (mixlog_MutableBytes){line, sizeof line});
+parsed = mixlog_parse_from(packet, arrival, offset, sender);
+```
+If the packet is `<166>%ASA-6-302013: Built`, the line is:
+
+    <166>1 2027-01-01T00:00:02Z 192.0.2.7 %ASA-6-302013 - - [inferred@32473 parts="time,sender"] Built
+
+- If a message isn't RFC 5424 and no host is read from it, the name becomes its host, with the `sender` mark. Nothing else changes. An RFC 5424 message keeps the host that it came with, even `-`.
+- A name is 1 to 255 bytes from `!` to `~`, and isn't a lone `-`, since RFC 5424 can carry no other host. An empty name is the same as none. So is any other, such as `Main firewall` or `büro-fw`, and the call doesn't say so. Give the address in place of one of those.
+- The name and its mark are part of the header, so they're never shortened or dropped, and count toward `no_room`.
+- The parsed host may point into the name, so keep that as you do the packet. The buffer mustn't overlap it.
 
 ## The times that it reads
 - RFC 3339, in either style. The zone may be missing, as in `2003-10-11T22:14:15`. In a traditional message, it may have a final colon.
@@ -92,6 +111,7 @@ The marks are the first element of the structured data, and are left out if noth
 | `host` | No `program:` followed it, so it may be the first word of the text |
 | `layout` | An RFC 5424 header broke off, so the text begins at the part that couldn't be read |
 | `clock` | The sender put a `*` or `.` before the time, so its clock can't be trusted |
+| `sender` | No host was read from the message, so it has the collector's name for whoever sent it |
 
 The element `device@32473` follows the marks, and `mixlog_parse` gives it too. It has those of these fields that apply, and is left out if none does. When space is tight, it's an ordinary element.
 
@@ -110,8 +130,9 @@ A line that's too long loses the end of its free text. If it's too long with no 
 - A host or a first word that looks like a year or a listed zone is taken as one, with no mark. So `Oct 11 22:14:15 2000 packets dropped` is filed in the year 2000.
 - A host that a program follows isn't marked, so "Starting backup: done" from a sender that gives neither is read as both.
 - A first word that only looks like a host or a program is taken as one. So `error: Jan  5 23:59:01 is too late` is from a host called `error`, and `items[3]: missing` is from a program called `items`.
+- Such a host also keeps the sender's name out. `Jan  5 23:59:01 link is down` is from `link`, with the `host` mark, whatever name you give.
 - An uptime such as `1d02h` isn't read as a time, so `31: 1d02h: %LINK-3-UPDOWN: up` is all text. Nor is `key=value` text read.
-- A relay that was built before the `clock` mark takes marks that have it for an ordinary element, and can drop them. Update the later relays first.
+- A relay that was built before the `clock` or the `sender` mark takes marks that have it for an ordinary element, and can drop them. Update the later relays first.
 - A leap second counts as no time, so the message gets its arrival time, and its header is text.
 - Only the exact element that this library writes counts as an earlier relay's marks. One that another program has altered, such as by reordering its names, is an ordinary element. It can be dropped, or follow new marks with the same name. If dropping an added field makes it exact again, a second relay reads it as marks, and writes those first.
 - The marks use 32473, the enterprise number for examples, which other software may use too.
@@ -121,7 +142,7 @@ A line that's too long loses the end of its free text. If it's too long with no 
 - Only the caller is told that a line was shortened. A later reader can't tell it from a whole one.
 
 ## What's proved
-For every message, arrival time, offset and limit, a call ends, and doesn't panic, given enough memory.
+For every message, arrival time, offset, name and limit, a call ends, and doesn't panic, given enough memory.
 
 Of what `mixlog_parse` gives, which is also what `mixlog_rewrite` writes:
 - It refuses an empty message, and an arrival time or an offset that's out of range, each with the right reason. It refuses nothing else.
@@ -134,7 +155,12 @@ Of what `mixlog_parse` gives, which is also what `mixlog_rewrite` writes:
 - If the structured data is read to its end, each element that's exactly an earlier relay's marks sets them, wherever it stands.
 - All that follows the time is in the names, the fields, an earlier relay's marks or the text, in order, apart from separators, a dash that stands for a missing part, a value's backslash escapes and the framing at the end. No name, field or text is made up.
 
-Of the line:
+Of what `mixlog_parse_from` gives, which is also what `mixlog_rewrite_from` writes:
+- It refuses just what `mixlog_parse` does, for the same reason.
+- If the message isn't RFC 5424, no host is read from it and RFC 5424 can carry the name, the name is its host and the `sender` mark is set. All else is as `mixlog_parse` gives it.
+- In any other case, it's all as `mixlog_parse` gives it. So a host that's read is never replaced, and only an earlier relay can have set the mark.
+
+Of the line, with a name or without:
 - It's within the limit, is valid UTF-8, and has no control character or line break.
 - It begins with the whole header and every mark that's set. If those don't fit, there's no line, the buffer is left alone, and `no_room` has the size that they need. Any other message that's parsed gets its line.
 - A message that fits is written whole, with every field and all of its text. `loss` says truly whether text or fields were left out.
@@ -142,11 +168,11 @@ Of the line:
 - Fields are dropped only if the line is too long with no text. Then no text is left, and the fields are kept in order up to the first that doesn't fit. Each has its whole value, so no escape in one is split.
 - Undoing the escapes gives back the bytes of a text or a value, if it had no `#` of its own.
 
-The claims judge the code by plain definitions that don't call it, and are only as right as those are. said.stet says what priority and time a packet gives, parts.stet how its other parts stand in it, format.stet how a line is spelled, rules.stet what a line may hold, and calendar.stet what a date means. Like the code, they trust Stet's standard library to read a number or a date such as 2003-10-11.
+The claims judge the code by plain definitions that don't call it, and are only as right as those are. said.stet says what priority and time a packet gives, parts.stet how its other parts stand in it, format.stet how a line is spelled, rules.stet what a line and a name may hold, and calendar.stet what a date means. Like the code, they trust Stet's standard library to read a number or a date such as 2003-10-11.
 
 ## What's only tested
 - Where the host and program after a traditional time end and the text begins, and that well-formed structured data is taken apart, including the longest names and the bytes that they may have. The proofs would allow a reader that gave up early on those, and kept the rest as text. Nor can they know what a sender meant: "Starting backup: done" is read as a host and a program, with no mark.
-- That the `clock` mark lasts through a chain of relays. It's proved that each line has the marks that were read, but only tested that the next relay reads that line's structured data to its end.
+- That the `clock` and `sender` marks last through a chain of relays. It's proved that each line has the marks that were read, but only tested that the next relay reads that line's structured data to its end.
 - That an earlier relay's marks are kept if the structured data breaks off after them.
 - That format.stet's spelling is RFC 5424's, by the examples in the RFC, and that a second relay leaves a line as it is, apart from the altered marks under Limits.
-- The C side: the collector, calls from several threads, and messages of 16 MB. No proof limits how long a call takes.
+- The C side: the collector and the addresses that it gives, calls from several threads, and messages and names of 16 MB. No proof limits how long a call takes.
