@@ -131,10 +131,12 @@ A line that's too long loses the end of its free text. If it's too long with no 
 - A host that a program follows isn't marked, so "Starting backup: done" from a sender that gives neither is read as both.
 - A first word that only looks like a host or a program is taken as one. So `error: Jan  5 23:59:01 is too late` is from a host called `error`, and `items[3]: missing` is from a program called `items`.
 - Such a host also keeps the sender's name out. `Jan  5 23:59:01 link is down` is from `link`, with the `host` mark, whatever name you give.
+- A traditional message's host may have only ASCII letters, digits and `.-_:%`. One with any other byte, such as `src@web1` or `(none)`, begins the text, so no program is read after it. If it comes before the time, no time is read either.
 - An uptime such as `1d02h` isn't read as a time, so `31: 1d02h: %LINK-3-UPDOWN: up` is all text. Nor is `key=value` text read.
 - A relay that was built before the `clock` or the `sender` mark takes marks that have it for an ordinary element, and can drop them. Update the later relays first.
 - A leap second counts as no time, so the message gets its arrival time, and its header is text.
 - Only the exact element that this library writes counts as an earlier relay's marks. One that another program has altered, such as by reordering its names, is an ordinary element. It can be dropped, or follow new marks with the same name. If dropping an added field makes it exact again, a second relay reads it as marks, and writes those first.
+- Any RFC 5424 sender can write the exact marks element, and is then taken for an earlier relay. So the `sender` mark is no evidence of where a message came from.
 - The marks use 32473, the enterprise number for examples, which other software may use too.
 - A character is a code point, so a cut may take the combining accent off a letter, or leave half of a flag.
 - A sender's `#` isn't escaped, so its own `#012` looks like a line feed.
@@ -144,35 +146,40 @@ A line that's too long loses the end of its free text. If it's too long with no 
 ## What's proved
 For every message, arrival time, offset, name and limit, a call ends, and doesn't panic, given enough memory.
 
-Of what `mixlog_parse` gives, which is also what `mixlog_rewrite` writes:
-- It refuses an empty message, and an arrival time or an offset that's out of range, each with the right reason. It refuses nothing else.
-- The style is told by the rules above and in NOTES.md. The priority, and each part of the time that the sender gave, are the sender's. That covers a year or a zone in each of the forms above.
-- A missing year is the nearest to the arrival of all those from 0 to 9999 that have that day, at the time's own offset, and the earlier in a tie. A missing offset, or that of CST, IST or BST, is yours, a missing time is the arrival, and a missing priority is 13.
-- Each of those four guesses sets its mark. So does a time with a `*` or `.` before it, a traditional host that no program follows, and an RFC 5424 header that isn't read to its end. There are no other marks, apart from an earlier relay's.
-- The counter, host and sequence number before a time are read by the rules above, and all else before it is a separator or the `*` or `.`. The `device@32473` element has just the fields that apply, in order, with the right values.
-- A message with no time gets a program just when the rules above give it one. All that follows its priority is then in the counter, the names or the text, apart from separators and a dash for no process ID.
-- An RFC 5424 host, program, process ID and message ID are all read, up to the first that the RFC doesn't allow.
-- If the structured data is read to its end, each element that's exactly an earlier relay's marks sets them, wherever it stands.
-- All that follows the time is in the names, the fields, an earlier relay's marks or the text, in order, apart from separators, a dash that stands for a missing part, a value's backslash escapes and the framing at the end. No name, field or text is made up.
+The rules below are about the forms of time, host and program that this page and NOTES.md give. No proof can tell what a sender meant, so the misreadings under Limits still happen. "An earlier relay's marks" are any element that's spelled exactly as this library writes its marks, whoever wrote it.
 
-Of what `mixlog_parse_from` gives, which is also what `mixlog_rewrite_from` writes:
-- It refuses just what `mixlog_parse` does, for the same reason.
-- If the message isn't RFC 5424, no host is read from it and RFC 5424 can carry the name, the name is its host and the `sender` mark is set. All else is as `mixlog_parse` gives it.
-- In any other case, it's all as `mixlog_parse` gives it. So a host that's read is never replaced, and only an earlier relay can have set the mark.
+Reading a message, in `mixlog_parse` and `mixlog_rewrite`:
+- An empty message is refused, and so is an arrival time or an offset that's out of range, each with the right reason. Every other message is read.
+- The style is told by the rules above and in NOTES.md.
+- If the priority and the time are in a form that's read, they're the sender's, including any year or zone. A fraction is cut to microseconds.
+- A missing year is the one from 0 to 9999 that puts the time, at its own offset, nearest the arrival. In a tie, it's the earlier.
+- A missing offset is yours, as is that of CST, IST or BST. A missing time is the arrival, and a missing priority is 13.
+- A year, offset, time or priority that's filled in sets its mark. So does a time with a `*` or `.` before it, a traditional host that no program follows, and an RFC 5424 header that isn't read to its end. There are no other marks, apart from an earlier relay's.
+- The counter, host and sequence number before a time are read by the rules above. All else before the time is a separator, or the `*` or `.`. The `device@32473` element has just the fields that apply, in order, with the right values.
+- A message with no time gets a program just when the rules above give it one.
+- An RFC 5424 host, program, process ID and message ID are all read, at least up to the first that the RFC doesn't allow.
+- If the structured data is read to its end, an earlier relay's marks are kept, wherever they stand in it.
+- Nothing after the time is lost or made up, and nor is anything in a message with no time. It's all in the header's parts, the fields, the marks or the text, in order. Only separators, a dash for a missing part, a value's backslash escapes, and line breaks and zero bytes at the end are left out.
 
-Of the line, with a name or without:
+Naming the sender, in `mixlog_parse_from` and `mixlog_rewrite_from`:
+- A name changes nothing that's read but the host and the `sender` mark. Those take room in the line, as any header does.
+- The name becomes the host just when the message isn't RFC 5424, no host is read from it and RFC 5424 can carry the name. So a host that's read is never replaced. That a host after a traditional time is found at all is only tested.
+- The `sender` mark is set just when the name becomes the host, or an earlier relay's marks have it.
+
+Writing the line, with a name or without:
 - It's within the limit, is valid UTF-8, and has no control character or line break.
-- It begins with the whole header and every mark that's set. If those don't fit, there's no line, the buffer is left alone, and `no_room` has the size that they need. Any other message that's parsed gets its line.
-- A message that fits is written whole, with every field and all of its text. `loss` says truly whether text or fields were left out.
-- When only the text is shortened, the line is a start of the whole one, and is cut at the last place that fits and splits no character or escape. If none of the text is left, the space before it goes too.
+- It begins with the whole header and every mark that's set. If those don't fit, there's no line, the buffer is left alone, and `no_room` has the size that they need. Any other message that's read gets its line.
+- If the whole line fits, it has every field and all of the text. The new header, the marks and the escapes count, so a message that arrived within the limit may still be shortened. `loss` says truly whether text or fields were left out.
+- When only the text is shortened, it loses its end. The cut is at the last place that fits and splits no character, and no escape such as `#012` or `#u2028`. If none of the text is left, the space before it goes too.
 - Fields are dropped only if the line is too long with no text. Then no text is left, and the fields are kept in order up to the first that doesn't fit. Each has its whole value, so no escape in one is split.
 - Undoing the escapes gives back the bytes of a text or a value, if it had no `#` of its own.
 
-The claims judge the code by plain definitions that don't call it, and are only as right as those are. said.stet says what priority and time a packet gives, parts.stet how its other parts stand in it, format.stet how a line is spelled, rules.stet what a line and a name may hold, and calendar.stet what a date means. Like the code, they trust Stet's standard library to read a number or a date such as 2003-10-11.
+The proofs compare the code with plain definitions that are written apart from it, and are only as right as those are. said.stet says what priority and time a packet gives, parts.stet how its other parts stand in it, format.stet how a line is spelled, rules.stet what a line and a name may hold, and calendar.stet what a date means. Like the code, they trust Stet's standard library to read a number or a date such as 2003-10-11.
 
 ## What's only tested
-- Where the host and program after a traditional time end and the text begins, and that well-formed structured data is taken apart, including the longest names and the bytes that they may have. The proofs would allow a reader that gave up early on those, and kept the rest as text. Nor can they know what a sender meant: "Starting backup: done" is read as a host and a program, with no mark.
+- That the host and the program after a traditional time are found, and that well-formed structured data is taken apart. The proofs would allow a reader that gave up early on those, and kept the rest as text.
+- The longest that a host, program, ID or field name may be, and the bytes that it may have. For most of those, the proofs use the code's own limits.
 - That the `clock` and `sender` marks last through a chain of relays. It's proved that each line has the marks that were read, but only tested that the next relay reads that line's structured data to its end.
 - That an earlier relay's marks are kept if the structured data breaks off after them.
-- That format.stet's spelling is RFC 5424's, by the examples in the RFC, and that a second relay leaves a line as it is, apart from the altered marks under Limits.
+- That the line is valid RFC 5424, by the examples in the RFC, and that a second relay leaves a line as it is, apart from the altered marks under Limits.
 - The C side: the collector and the addresses that it gives, calls from several threads, and messages and names of 16 MB. No proof limits how long a call takes.
