@@ -25,3 +25,21 @@ Each of these was seen, looks deliberate, and could hurt a user. The likeliest t
 8. **A name that RFC 5424 can't carry is ignored, and the call doesn't say so.** This is the open question in NOTES.md. It also catches `fw1` with a newline or its zero byte after it, which are easy slips in C.
 9. **Marks that another program has altered can be dropped.** At a limit of 30, `<1>1 - h a - - [inferred@32473 parts="sender,year"] hello` becomes `<1>1 - h a - - -`, so the guesses pass for facts.
 10. **A sender's `#012` can't be told from a line feed,** so undoing the escapes can add a line break that was never sent.
+
+## 2027-01-07, a second review, of d4d474e
+**No bug was found.** The code is as it was for the review above, so this one looked elsewhere. It all went through the released C library:
+- 3 million messages, against a separate reader and writer in Python. They were every one-byte change to eight messages, every run of up to five of 17 header words, and every run of up to six of 10 pieces of structured data. Each line was the same from both, and was left alone by a second relay with another clock, offset and name.
+- The same messages with no name, against a build from before names were added. No answer differed, and that version's C tests pass unchanged.
+- What the proofs take from the standard library: near misses of a date, the end of February in each year from 0 to 9999, an arrival on every day in range, and every UTF-8 character and its near misses, in text and in a value.
+- The C boundary: 220,000 calls with the packet, the name and the buffer against unmapped pages, on a 32 KB stack and under valgrind. Also null pointers of size 0, a name inside the packet, a 5 GB limit, and callers in C99 and C++, linked statically or as a shared library.
+- Real senders to the small collector: `logger` in both styles, Python's `SysLogHandler` and Go's `log/syslog`. Also three collectors in a row with falling limits, a full disk, and about 70 more messages by hand.
+- 17 kinds of message at 1 MB and 16 MB, at two limits. Time grew with the size and not with the limit. The worst took 1.4 s, and the largest about 500 MB, as README.md says.
+
+### For the owner to decide
+These add to the ten above, with the same arrival, offset and name. Each was seen, and breaks no written rule.
+
+11. **An offset after `GMT` or `UTC` is ignored, and the time isn't marked.** `<189>Jan  5 23:59:01 GMT +08:00 sw1 su: hi` goes out as `2027-01-05T23:59:01Z`, eight hours late, with no `offset` mark. Its text is `+08:00 sw1 su: hi`. Unlike an unlisted zone, this wrong offset passes for the sender's.
+12. **An RFC 5424 header that's a word short takes its structured data apart.** `<30>1 - h su 7 [a user="root"] hi` has the message ID `[a`, and the text `user="root"] hi`. It gets the `layout` mark, but that doesn't say that a part before the break is wrong. In `<30>1 - h su - - [ERROR] disk full`, which is valid as it stands, `[ERROR]` is an element and not text.
+13. **One bad value turns every field into text.** In `<30>1 - h su - - [a user="root"][b path="C:\"] hi`, the sender didn't escape a final `\`, so the whole element `a` isn't read either. A space between two elements makes the second one text, with no mark, so a limit of 30 cuts the marks off `<30>1 - h su - - [a x="1"] [inferred@32473 parts="year,clock"] hi`.
+14. **A program with no space after its colon can become the host.** `<30>Jan  5 23:59:01 sshd:Failed password: root` is from `sshd:Failed`, with the program `password` and no `host` mark. RFC 3164 doesn't ask for that space. A second time does the same: `<30>Jan  5 23:59:01 2027-01-05T22:59:01.5Z app: x` is from `2027-01-05T22:59:01.5Z`. Should a host with a colon have to be an IPv6 address?
+15. **The small collector loses datagrams without a word while its output is blocked.** With its reader paused, it printed 979 of 2,000, and nothing on standard error. That's usual for UDP, but README.md doesn't warn someone who builds on it.
