@@ -620,3 +620,14 @@ test "when space is tight, the sender's name and its mark are part of the header
   expect relayed_from(name, nameless, 92) == (head, :text)
   expect relayed_from(name, nameless, 91) fails :no_room(92)
 }
+
+test "an RFC 3339 offset may lack its colon, in either style" {
+  expect_named_line(
+    "<30>2027-01-05T23:59:01+0100 web1 su: hi",
+    "<30>1 2027-01-05T23:59:01+01:00 web1 su - - - hi",
+  )
+  expect_named_line(
+    `<30>1 2027-01-05T23:59:01.5-0330 web1 su - - [a b="c"] hi`,
+    `<30>1 2027-01-05T23:59:01.500-03:30 web1 su - - [a b="c"] hi`,
+  )
+}
