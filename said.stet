@@ -123,7 +123,7 @@ pub spec fn modern_time(bytes: [u8]) -> [u8]? {
   if word == "-" or rfc3339(word) is not none { word } else { none }
 }
 
-// The zone may be missing, though RFC 3339 requires one.
+// The zone may be missing, and so may its colon, though RFC 3339 requires both.
 pub spec fn rfc3339(word: [u8]) -> Time? {
   opaque
   if word.get(10) is not some('T' | 't') { return none }
@@ -274,10 +274,15 @@ pub spec fn fraction(bytes: [u8]) -> (Int, [u8])? {
 
 pub spec fn zone(bytes: [u8]) -> Int? {
   opaque
-  if bytes is ['Z' | 'z'] { return 0 }
-  if bytes is not ['+' | '-', _, _, ':', _, _] { return none }
-  minutes = 60 * (try number(bytes[1..3], 23)) + try number(bytes[4..], 59)
-  if bytes[0] == '+' { minutes } else { -minutes }
+  if bytes is ['Z' | 'z'] { 0 } else { full_offset(bytes) }
+}
+
+// A sign, and then "hh:mm" or "hhmm".
+pub spec fn full_offset(word: [u8]) -> Int? {
+  opaque
+  if word is not ['+' | '-', _, _, ':', _, _] | ['+' | '-', _, _, _, _] { return none }
+  minutes = 60 * (try number(word[1..3], 23)) + try number(word[word.size - 2..], 59)
+  if word[0] == '+' { minutes } else { -minutes }
 }
 
 spec fn number(digits: [u8], most: Int) -> Int? {

@@ -338,6 +338,31 @@ test "a jumble becomes at most one line, which a second relay leaves as it is" (
   expect relayed(line, limit, 0, 600) == line
 }
 
+// Spells an offset as "+01:00" or "+0100".
+fn in_digits(offset: Int, separator: Str) -> Text {
+  sign = if offset < 0 { "-" } else { "+" }
+  "{sign}{(offset.abs() / 60).zero_pad(2)}{separator}{(offset.abs() % 60).zero_pad(2)}"
+}
+
+test "leaving out an offset's colon changes nothing, wherever the time stands" (
+  sent: ArrivalSecond,
+  offset: Offset,
+  parts: List<Part>,
+) {
+  local = time.format(Moment.from_seconds(sent)).trim_suffix("Z")
+  for start in ["", "<14>", "<14>7: h: *", "<14>7: .", "<14>1 "] {
+    for rest in [" ", " h p: ", ` h p 1 m [a k="v"] `, ": ", ": Oct 11 22:14:15 "] {
+      // Only a traditional time may have a final colon.
+      if start == "<14>1 " and rest.starts_with(":") { continue }
+
+      with_colon = jumble("{start}{local}{in_digits(offset, ":")}{rest}", parts)
+      without = jumble("{start}{local}{in_digits(offset, "")}{rest}", parts)
+      expect mixlog.parse(without, now, 60) == mixlog.parse(with_colon, now, 60)
+      expect mixlog.parse(without, now, 60).time?.offset == offset
+    }
+  }
+}
+
 test "leaving out a zone that's the collector's changes nothing but the mark" (
   sent: ArrivalSecond,
   offset: Offset,
@@ -345,8 +370,7 @@ test "leaving out a zone that's the collector's changes nothing but the mark" (
   parts: List<Part>,
 ) {
   local = time.format(Moment.from_seconds(sent)).trim_suffix("Z")
-  sign = if offset < 0 { "-" } else { "+" }
-  zone = "{sign}{(offset.abs() / 60).zero_pad(2)}:{(offset.abs() % 60).zero_pad(2)}"
+  zone = in_digits(offset, ":")
   marked = "h p 1 m [a]{marks_element(names_of(earlier))}"
   starts: List<Text> = ["", "<14>", "<14>1 "]
   headers: List<Text> = ["", "h ", "h p: ", "h p 1 ", "h p 1 m - ", marked, "{marked} "]
