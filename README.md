@@ -67,7 +67,7 @@ If the packet is `<166>%ASA-6-302013: Built`, the line is:
 - The parsed host may point into the name, so keep that as you do the packet. The buffer mustn't overlap it.
 
 ## The times that it reads
-- RFC 3339, in either style. The zone may be missing, as in `2003-10-11T22:14:15`. In a traditional message, it may have a final colon.
+- RFC 3339, in either style. The zone may be missing, as in `2003-10-11T22:14:15`, and so may its offset's colon, as in `2003-10-11T22:14:15+0100`. In a traditional message, it may have a final colon.
 - In a traditional message, `Oct 11 22:14:15`, `Oct 11 2003 22:14:15` or `2003 Oct 11 22:14:15`, with or without a fraction. It may go on with a year, a zone, or one of each in either order, as in `Oct 11 22:14:15 PDT 2003`. Each is a whole word, after one or more spaces. A final colon is optional, and always ends the time.
 
 A year that comes first, or after the time of day, is four digits, from 1970 to one more than the arrival's year in UTC. No second year is read. A zone is one of these, in capitals, and its name is never written:

@@ -78,18 +78,32 @@ pub fn read_rfc3339(word: [u8], default_offset: Offset) -> (Stamp, Bool)? {
   if word.size < 11 or word[10] is not 'T' | 't' { return none }
   date = try time.Date.parse(word[..10])
   (wall, zone) = try read_wall_time(word[11..])
-  offset = if zone.is_empty() { default_offset } else { try read_offset(zone) }
+  offset = if zone.is_empty() { default_offset } else { try read_zone(zone) }
   (Stamp { date, wall, offset }, zone.is_empty())
 }
 
-fn read_offset(zone: [u8]) -> Offset? {
+fn read_zone(zone: [u8]) -> Offset? {
   claim result == said.zone(zone)
 
-  if zone is ['Z' | 'z'] { return 0 }
-  if zone is not ['+' | '-', _, _, ':', _, _] { return none }
-  hours = try time.Hour.of(try number_at(zone, 1, 2))
-  minutes = hours * 60 + try time.MinuteOrSecond.of(try number_at(zone, 4, 2))
-  if zone[0] == '-' { -minutes } else { minutes }
+  if zone is ['Z' | 'z'] { 0 } else { read_offset(zone) }
+}
+
+// Reads a whole word such as "-07:00" or "-0700".
+fn read_offset(word: [u8]) -> Offset? {
+  claim result == said.full_offset(word)
+
+  match word {
+    [sign, _, _, ':', _, _] => offset_of(sign, word[1..3], word[4..])
+    [sign, _, _, _, _] => offset_of(sign, word[1..3], word[3..])
+    else => none
+  }
+}
+
+fn offset_of(sign: u8, hour_digits: [u8], minute_digits: [u8]) -> Offset? {
+  if sign is not '+' | '-' { return none }
+  hours = try time.Hour.of(try hour_digits.parse_digits(10))
+  minutes = hours * 60 + try time.MinuteOrSecond.of(try minute_digits.parse_digits(10))
+  if sign == '-' { -minutes } else { minutes }
 }
 
 // Appends the time as RFC 5424 has it, with a fraction of 0, 3 or 6 digits.

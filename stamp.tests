@@ -17,6 +17,7 @@ test rewritten {
   "2003-08-24T05:14:15"                 => "2003-08-24T05:14:15+01:00"
   "0000-01-01T00:00:00+23:59"           => "0000-01-01T00:00:00+23:59"
   "2024-02-29T00:00:00-00:30"           => "2024-02-29T00:00:00-00:30"
+  "2024-02-29T00:00:00-2359"            => "2024-02-29T00:00:00-23:59"
 }
 
 test "a time that's incomplete or doesn't exist isn't read" {
@@ -36,6 +37,11 @@ test "a time that's incomplete or doesn't exist isn't read" {
     "2016-12-31T23:59:60Z",
     "2003-08-24T05:14:15+24:00",
     "2003-08-24T05:14:15+01:60",
+    "2003-08-24T05:14:15+2400",
+    "2003-08-24T05:14:15+0160",
+    "2003-08-24T05:14:15+100",
+    "2003-08-24T05:14:15+1:00",
+    "2003-08-24T05:14:15+01000",
     "2003-08-24T05:14:15Zx",
     "2003-08-24T+5:14:15Z",
   )
