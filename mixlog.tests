@@ -631,3 +631,50 @@ test "an RFC 3339 offset may lack its colon, in either style" {
     `<30>1 2027-01-05T23:59:01.500-03:30 web1 su - - [a b="c"] hi`,
   )
 }
+
+test "an offset may come after a zone's name, before one, or alone" {
+  expect_named_line(
+    "<189>Jan  5 23:59:01 GMT +08:00 sw1 su: hi",
+    `<189>1 2027-01-05T23:59:01+08:00 sw1 su - - [inferred@32473 parts="year"] hi`,
+  )
+  expect_named_line(
+    "<189>Jan  5 23:59:01 UTC -5: su: hi",
+    `<189>1 2027-01-05T23:59:01-05:00 192.0.2.7 su - - [inferred@32473 parts="year,sender"] hi`,
+  )
+  expect_named_line(
+    "<189>Jan  5 23:59:01 +0530 IST 2026 sw1 su: hi",
+    "<189>1 2026-01-05T23:59:01+05:30 sw1 su - - - hi",
+  )
+  expect_named_line(
+    "<30>Jan  5 23:59:01 -05:00 sshd[1]: hi",
+    `<30>1 2027-01-05T23:59:01-05:00 192.0.2.7 sshd 1 - [inferred@32473 parts="year,sender"] hi`,
+  )
+}
+
+test "a word that's no offset stays in the text" {
+  text = each("+8 more", "+24:00 more")
+  expect_named_line(
+    "<30>Jan  5 23:59:01 {text}",
+    `<30>1 2027-01-05T23:59:01+01:00 192.0.2.7 - - - [inferred@32473 parts="year,offset,sender"] `
+      + text,
+  )
+  expect_named_line(
+    "<30>Jan  5 23:59:01 UTC: +08:00 more",
+    `<30>1 2027-01-05T23:59:01Z 192.0.2.7 - - - [inferred@32473 parts="year,sender"] +08:00 more`,
+  )
+}
+
+test "a missing year is chosen with the sender's offset" {
+  // This is 2027-07-02T12:00:00Z, so in UTC there's a tie.
+  midyear = 1_814_529_600_000_000
+  expect_line(
+    "<13>Jan  1 00:00:00 GMT -00:00 gate su: hi",
+    `<13>1 2027-01-01T00:00:00Z gate su - - [inferred@32473 parts="year"] hi`,
+    midyear,
+  )
+  expect_line(
+    "<13>Jan  1 00:00:00 GMT +00:01 gate su: hi",
+    `<13>1 2028-01-01T00:00:00+00:01 gate su - - [inferred@32473 parts="year"] hi`,
+    midyear,
+  )
+}
