@@ -186,18 +186,41 @@ pub spec fn year_and_zone(
   opaque
   (first, after_first) = further_word(bytes)
   (second, after_second) = further_word(after_first)
-  if early_year is none {
-    if year_in_range(first, arrival_micros) is some(year) {
-      if is_zone_name(second) { return (year, offset_named(second), after_second) }
-      return (year, none, after_first)
-    }
+  (third, after_third) = further_word(after_second)
 
-    if is_zone_name(first) and year_in_range(second, arrival_micros) is some(year) {
-      return (year, offset_named(first), after_second)
-    }
+  // Each word is part of the time if the one before it is, and it's the first of its kind.
+  a = meaning(first, [], arrival_micros)
+  b = meaning(second, first, arrival_micros)
+  c = meaning(third, second, arrival_micros)
+  with_none = Ending { year: early_year }
+  with_one = with_none.and_then(a) else return with_none.before(bytes)
+  with_two = with_one.and_then(b) else return with_one.before(after_first)
+  with_three = with_two.and_then(c) else return with_two.before(after_second)
+  with_three.before(after_third)
+}
+
+// What the sender has said in the words that may end a time.
+spec data Ending { year: Int? = none, zone: [u8]? = none, digits: Int? = none }
+
+spec fn meaning(word: [u8], previous: [u8], arrival_micros: Int) -> Ending {
+  Ending {
+    year: year_in_range(word, arrival_micros),
+    zone: if is_zone_name(word) { word } else { none },
+    digits: full_offset(word) else if is_zone_name(previous) { short_offset(word) } else { none },
   }
+}
 
-  (early_year, offset_named(first), if is_zone_name(first) { after_first } else { bytes })
+// Returns none if the next word says nothing, or is a second one of its kind.
+spec fn Ending.and_then(self, next: Ending) -> Ending? {
+  if @year is none and next.year is not none { return Ending { ..self, year: next.year } }
+  if @zone is none and next.zone is not none { return Ending { ..self, zone: next.zone } }
+  if @digits is none and next.digits is not none { return Ending { ..self, digits: next.digits } }
+  none
+}
+
+// An offset in digits wins over a zone's name.
+spec fn Ending.before(self, rest: [u8]) -> (Int?, Int?, [u8]) {
+  (@year, @digits else offset_named(@zone else []), rest)
 }
 
 // Returns the word after one or more spaces, less any final colon, and what follows that.
@@ -282,6 +305,16 @@ pub spec fn full_offset(word: [u8]) -> Int? {
   opaque
   if word is not ['+' | '-', _, _, ':', _, _] | ['+' | '-', _, _, _, _] { return none }
   minutes = 60 * (try number(word[1..3], 23)) + try number(word[word.size - 2..], 59)
+  if word[0] == '+' { minutes } else { -minutes }
+}
+
+// A sign, one or two digits of hours, and perhaps ":mm".
+pub spec fn short_offset(word: [u8]) -> Int? {
+  opaque
+  if word is not ['+' | '-', ..] { return none }
+  (hours, after_colon) = word[1..].cut(':')
+  if hours.size > 2 or (after_colon is some(digits) and digits.size != 2) { return none }
+  minutes = 60 * (try number(hours, 23)) + try number(after_colon else "00", 59)
   if word[0] == '+' { minutes } else { -minutes }
 }
 

@@ -179,6 +179,69 @@ test "however a time is spelled, the event keeps its time, host and program" (
   }
 }
 
+type ZoneIndex = Int where 0 <= it < zones.size
+
+// Each order of a year, a zone's name and an offset, with or without the first two.
+const endings: [Str] = ["o", "yo", "oy", "zo", "oz", "yzo", "yoz", "zyo", "zoy", "oyz", "ozy"]
+
+// Spells an offset as "+01:00" or "+0100".
+fn in_digits(offset: Int, separator: Str) -> Text {
+  sign = if offset < 0 { "-" } else { "+" }
+  "{sign}{(offset.abs() / 60).zero_pad(2)}{separator}{(offset.abs() % 60).zero_pad(2)}"
+}
+
+// Every way to write the offset. The short ones count only directly after a zone's name.
+fn spellings_of(offset: Int, follows_zone: Bool) -> List<Text> {
+  var all: List<Text> = [in_digits(offset, ":"), in_digits(offset, "")]
+  if follows_zone {
+    hours = "{if offset < 0 { "-" } else { "+" }}{offset.abs() / 60}"
+    all.push("{hours}:{(offset.abs() % 60).zero_pad(2)}")
+    if offset % 60 == 0 { all.extend([hours, in_digits(offset, "")[..3]]) }
+  }
+
+  all
+}
+
+test "an offset in digits is the event's, whatever zone and year stand around it" (
+  arrival: ArrivalSecond,
+  delay: HalfYearOfSeconds,
+  drawn: Offset,
+  collector_offset: Offset,
+  zone: ZoneIndex,
+  spaces: Spaces,
+) {
+  // Few drawn offsets are whole hours.
+  for offset in [drawn, drawn / 60 * 60] {
+    (year, day, wall) = shown_at(arrival - delay, offset)
+    for ending in endings {
+      // At either end of a time, 1969 isn't a year.
+      if year < 1970 and ending.has('y') { continue }
+
+      for digits in spellings_of(offset, ending.contains("zo") and zones[zone].0 != "") {
+        words = ending.bytes.map(kind => match kind {
+          'y' => "{year}"
+          'z' => "{zones[zone].0}"
+          else => "{digits}"
+        })
+
+        for (rest, host) in [
+          (" h p: hi", "h"),
+          (": h p: hi", "h"),
+          (" p: hi", ""),
+          (": p: hi", ""),
+        ] {
+          packet = "<14>{day} {wall} {words.join(" ".repeat(spaces))}{rest}"
+          found = mixlog.parse(packet, arrival * 1_000_000, collector_offset)
+          expect found.time?.unix_micros() == (arrival - delay) * 1_000_000
+          expect found.time?.offset == offset
+          expect found.inferred == Inferred { year: not ending.has('y') }
+          expect found.host == host and found.program == "p" and found.text == "hi".bytes
+        }
+      }
+    }
+  }
+}
+
 const name_pieces: [Str] = ["a", "Z", "7", ".", "-", "_"]
 
 type PieceIndex = Int where 0 <= it < name_pieces.size
@@ -305,6 +368,8 @@ const fragments: [Str] = [
   "2024",
   "PST",
   "CST",
+  "+0530",
+  "-5",
   "é",
   "\u{85}",
   "\u{2029}",
@@ -336,12 +401,6 @@ test "a jumble becomes at most one line, which a second relay leaves as it is" (
   expect line.char_list().all(char => Int(char) is not 0..=0x1f | 0x7f..=0x9f | 0x2028 | 0x2029)
   expect mixlog.parse(line, now, 0).style is :rfc5424
   expect relayed(line, limit, 0, 600) == line
-}
-
-// Spells an offset as "+01:00" or "+0100".
-fn in_digits(offset: Int, separator: Str) -> Text {
-  sign = if offset < 0 { "-" } else { "+" }
-  "{sign}{(offset.abs() / 60).zero_pad(2)}{separator}{(offset.abs() % 60).zero_pad(2)}"
 }
 
 test "leaving out an offset's colon changes nothing, wherever the time stands" (
