@@ -68,7 +68,9 @@ If the packet is `<166>%ASA-6-302013: Built`, the line is:
 
 ## The times that it reads
 - RFC 3339, in either style. The zone may be missing, as in `2003-10-11T22:14:15`, and so may its offset's colon, as in `2003-10-11T22:14:15+0100`. In a traditional message, it may have a final colon.
-- In a traditional message, `Oct 11 22:14:15`, `Oct 11 2003 22:14:15` or `2003 Oct 11 22:14:15`, with or without a fraction. It may go on with a year, a zone, or one of each in either order, as in `Oct 11 22:14:15 PDT 2003`. Each is a whole word, after one or more spaces. A final colon is optional, and always ends the time.
+- In a traditional message, `Oct 11 22:14:15`, `Oct 11 2003 22:14:15` or `2003 Oct 11 22:14:15`, with or without a fraction. It may go on with a year, a zone's name and an offset, at most one of each, in any order, as in `Oct 11 22:14:15 PDT 2003` or `Oct 11 22:14:15 GMT +08:00`. Each is a whole word, after one or more spaces. A final colon is optional, and always ends the time.
+
+An offset is `+` or `-`, and then `hh:mm` or `hhmm`, up to 23:59. Directly after a listed zone's name, it may also be one or two digits of hours, with or without `:mm`, as in `UTC -5` or `IST +5:30`. It wins over the zone's name and over your offset, and has no mark.
 
 A year that comes first, or after the time of day, is four digits, from 1970 to one more than the arrival's year in UTC. No second year is read. A zone is one of these, in capitals, and its name is never written:
 
@@ -82,7 +84,7 @@ A year that comes first, or after the time of day, is four digits, from 1970 to 
 | CDT | -5 |
 | MST, MDT | -7, -6 |
 | PST, PDT | -8, -7 |
-| CST, IST, BST | Each names several zones, so it gets your offset and the `offset` mark |
+| CST, IST, BST | Each names several zones, so with no offset in digits it gets yours, and the `offset` mark |
 
 ## Routers, switches and firewalls
     <189>124: core1: 000456: *Jan  5 23:59:01 UTC: %SYS-5-CONFIG_I: Configured
@@ -107,7 +109,7 @@ The marks are the first element of the structured data, and are left out if noth
 | `priority` | There was none, so it's 13 (user.notice) |
 | `time` | None could be read, so it's the arrival time |
 | `year` | It's the one that puts the message nearest its arrival |
-| `offset` | The time had no zone, or a name that several zones share, so it has the offset that you gave |
+| `offset` | The time had no offset, and no zone's name that settles one, so it has the offset that you gave |
 | `host` | No `program:` followed it, so it may be the first word of the text |
 | `layout` | An RFC 5424 header broke off, so the text begins at the part that couldn't be read |
 | `clock` | The sender put a `*` or `.` before the time, so its clock can't be trusted |
@@ -127,7 +129,8 @@ A line that's too long loses the end of its free text. If it's too long with no 
 
 ## Limits
 - A zone that isn't listed isn't known. `22:14:15 AEST: hi` gets your offset, with its mark, and a program called `AEST`.
-- A host or a first word that looks like a year or a listed zone is taken as one, with no mark. So `Oct 11 22:14:15 2000 packets dropped` is filed in the year 2000.
+- A host or a first word that looks like a year, a listed zone or an offset is taken as one, with no mark. So `Oct 11 22:14:15 2000 packets dropped` is filed in the year 2000, and `Oct 11 22:14:15 UTC -5 degrees` at -05:00.
+- An offset in another form or place isn't read, and is taken for text or a host. After a listed zone, the time then has that zone's offset with no mark, as in `GMT +530`, `GMT 2026 +8` and `GMT: +08:00`. Nor is an offset read as a word of its own after an RFC 3339 time.
 - A host that a program follows isn't marked, so "Starting backup: done" from a sender that gives neither is read as both.
 - A first word that only looks like a host or a program is taken as one. So `error: Jan  5 23:59:01 is too late` is from a host called `error`, and `items[3]: missing` is from a program called `items`.
 - Such a host also keeps the sender's name out. `Jan  5 23:59:01 link is down` is from `link`, with the `host` mark, whatever name you give.
@@ -151,9 +154,9 @@ The rules below are about the forms of time, host and program that this page and
 Reading a message, in `mixlog_parse` and `mixlog_rewrite`:
 - An empty message is refused, and so is an arrival time or an offset that's out of range, each with the right reason. Every other message is read.
 - The style is told by the rules above and in NOTES.md.
-- If the priority and the time are in a form that's read, they're the sender's, including any year or zone. A fraction is cut to microseconds.
+- If the priority and the time are in a form that's read, they're the sender's, including any year, zone or offset. An offset in digits wins over a zone's name. A fraction is cut to microseconds.
 - A missing year is the one from 0 to 9999 that puts the time, at its own offset, nearest the arrival. In a tie, it's the earlier.
-- A missing offset is yours, as is that of CST, IST or BST. A missing time is the arrival, and a missing priority is 13.
+- A missing offset is yours, as is that of CST, IST or BST with none in digits. A missing time is the arrival, and a missing priority is 13.
 - A year, offset, time or priority that's filled in sets its mark. So does a time with a `*` or `.` before it, a traditional host that no program follows, and an RFC 5424 header that isn't read to its end. There are no other marks, apart from an earlier relay's.
 - The counter, host and sequence number before a time are read by the rules above. All else before the time is a separator, or the `*` or `.`. The `device@32473` element has just the fields that apply, in order, with the right values.
 - A message with no time gets a program just when the rules above give it one.

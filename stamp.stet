@@ -89,13 +89,24 @@ fn read_zone(zone: [u8]) -> Offset? {
 }
 
 // Reads a whole word such as "-07:00" or "-0700".
-fn read_offset(word: [u8]) -> Offset? {
+pub fn read_offset(word: [u8]) -> Offset? {
   claim result == said.full_offset(word)
 
   match word {
     [sign, _, _, ':', _, _] => offset_of(sign, word[1..3], word[4..])
     [sign, _, _, _, _] => offset_of(sign, word[1..3], word[3..])
     else => none
+  }
+}
+
+// Reads what `read_offset` does, and also a word such as "-7", "-07" or "+5:30".
+pub fn read_loose_offset(word: [u8]) -> Offset? {
+  claim result == (said.full_offset(word) else said.short_offset(word))
+
+  match word {
+    [sign, _] | [sign, _, _] => offset_of(sign, word[1..], "00")
+    [sign, _, ':', _, _] => offset_of(sign, word[1..2], word[3..])
+    else => read_offset(word)
   }
 }
 

@@ -158,7 +158,7 @@ fn read_flag(bytes: [u8]) -> (Bool, [u8]) {
   if bytes is ['*' | '.', ..] { (true, bytes[1..]) } else { (false, bytes) }
 }
 
-// Reads "Oct 11 22:14:15", which may have a year and a zone, or an RFC 3339 time.
+// Reads "Oct 11 22:14:15", which may have a year, a zone and an offset, or an RFC 3339 time.
 fn read_time(bytes: [u8], arrival: Arrival) -> (Stamp, Inferred, [u8])? {
   claim (result is none) == (said.traditional_time(bytes, arrival.time) is none)
   claim if result is some((sent, inferred, rest))
@@ -219,24 +219,45 @@ fn read_date(
   (first_year, month, day, after_day)
 }
 
-// Reads what may follow a time of day: a year, a zone, or one of each in either order. Returns the
-// sender's year, which is `early_year` if one came before the time of day, and the sender's offset.
+// Reads what may follow a time of day: a year, a zone's name and an offset, at most one of each, in
+// any order. Returns the sender's year, which is `early_year` if one came before the time of day,
+// and the sender's offset.
 fn read_year_and_zone(bytes: [u8], early_year: Int?, arrival: Arrival) -> (Int?, Offset?, [u8]) {
   claim result == said.year_and_zone(bytes, early_year, arrival.time)
 
-  (year_so_far, before_zone) = read_late_year(bytes, early_year, arrival)
-  (word, after_zone) = further_word(before_zone)
-  zone = zone_named(word) else return (year_so_far, none, before_zone)
-  (year, rest) = read_late_year(after_zone, year_so_far, arrival)
-  (year, zone.offset, rest)
+  var ending = Ending { year: early_year, rest: bytes }
+  for count in 0..3 {
+    invariant ending == with_words(Ending { year: early_year, rest: bytes }, count, arrival)
+
+    ending = ending.with_next_word(arrival) else break
+  }
+
+  (ending.year, ending.offset else ending.zone?.offset, ending.rest)
 }
 
-// Reads a year unless one is `known`.
-fn read_late_year(bytes: [u8], known: Int?, arrival: Arrival) -> (Int?, [u8]) {
-  if known is not none { return (known, bytes) }
+// What a time's last words have said so far, and what follows them.
+data Ending {
+  year: Int?,
+  zone: Zone? = none,
+  offset: Offset? = none,
+  follows_zone: Bool = false,
+  rest: [u8],
+}
 
-  (word, rest) = further_word(bytes)
-  if likely_year(word, arrival) is some(year) { (year, rest) } else { (none, bytes) }
+// Returns none if the next word isn't part of the time.
+fn Ending.with_next_word(self, arrival: Arrival) -> Ending? {
+  (word, rest) = further_word(@rest)
+  next = Ending { ..self, follows_zone: false, rest }
+  if @year is none and likely_year(word, arrival) is some(year) { return Ending { ..next, year } }
+  if @zone is none and zone_named(word) is some(zone) {
+    return Ending { ..next, zone, follows_zone: true }
+  }
+
+  if @offset is not none { return none }
+
+  // Anywhere but directly after a zone's name, a word such as "+8" is likelier to be text.
+  offset = if @follows_zone { stamp.read_loose_offset(word) } else { stamp.read_offset(word) }
+  Ending { ..next, offset: try offset }
 }
 
 // At either end of a time, a number that's out of range is likelier to be a host or text.

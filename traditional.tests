@@ -21,6 +21,8 @@ test time_of {
   "Oct 11 2003 22:14:15 EDT:"  => "2003-10-11T22:14:15-04:00"
   "Oct 11 22:14:15.5 2003:"    => "2003-10-11T22:14:15.500+01:00 offset"
   "Feb 29 01:02:03 BST 2024"   => "2024-02-29T01:02:03+01:00 offset"
+  "Oct 11 2003 22:14:15 -2359" => "2003-10-11T22:14:15-23:59"
+  "Oct 11 22:14:15 CST -0:30:" => "2026-10-11T22:14:15-00:30 year"
   "1970 Jan  5 01:02:03"       => "1970-01-05T01:02:03+01:00 offset"
   "2028  Feb 29 01:02:03 JST:" => "2028-02-29T01:02:03+09:00"
   "2003-10-11T22:14:15-07:00:" => "2003-10-11T22:14:15-07:00"
@@ -108,6 +110,52 @@ test "a time takes one year and one zone, and nothing after its colon" {
     ("2025:", "UTC"),
   )
   expect parts_of(" {ending} {host} su: hi") == "{host}|su||hi"
+}
+
+test "a word that's nearly an offset isn't part of the time" {
+  zone = each("", " UTC")
+  word = each(
+    "+",
+    "+24",
+    "+530",
+    "+008",
+    "+2400",
+    "+0860",
+    "+08000",
+    "+24:00",
+    "+8:60",
+    "+8:0",
+    "+08:0",
+    "+008:00",
+    "+:30",
+    "++8",
+    "+-8",
+    "+0x8",
+    "+8h",
+    "+08:00:00",
+    "+08:00::",
+    "+08.00",
+    "GMT+08:00",
+  )
+  expect parts_of("{zone} {word} su: hi") == "|||{word} su: hi"
+}
+
+test "a short offset counts only directly after a listed zone's name" {
+  (before, word) = (each("", " 2025", " UTC 2025", " UTC:"), each("+8", "+08", "+5:30"))
+  expect parts_of("{before} {word} UTC su: hi") == "|||{word} UTC su: hi"
+  expect parts_of(" AEST {word} su: hi") == "AEST?|||{word} su: hi"
+}
+
+test "a time takes one offset, and none after its colon" {
+  ending = each("+0100", "UTC +1", "+01:00 UTC", "+0100 2025", "2025 UTC +1", "UTC:", "2025:")
+  word = each("+0200", "+02:00", "+2")
+  expect parts_of(" {ending} {word} su: hi") == "|||{word} su: hi"
+}
+
+test "only a time with a month's name goes on with an offset" {
+  found = parse(13, "2003-10-11T22:14:15 +08:00 su: hi", today) else panic("it wasn't recognized")
+  expect found.time?.offset == 60 and found.inferred.offset
+  expect found.text == "+08:00 su: hi".bytes
 }
 
 test "a year or a zone may end the message, but needs a space before it" {

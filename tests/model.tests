@@ -224,13 +224,14 @@ test "an offset in digits is the event's, whatever zone and year stand around it
           else => "{digits}"
         })
 
+        sent = words.filter(word => not word.is_empty()).join(" ".repeat(spaces))
         for (rest, host) in [
           (" h p: hi", "h"),
           (": h p: hi", "h"),
           (" p: hi", ""),
           (": p: hi", ""),
         ] {
-          packet = "<14>{day} {wall} {words.join(" ".repeat(spaces))}{rest}"
+          packet = "<14>{day} {wall} {sent}{rest}"
           found = mixlog.parse(packet, arrival * 1_000_000, collector_offset)
           expect found.time?.unix_micros() == (arrival - delay) * 1_000_000
           expect found.time?.offset == offset

@@ -170,6 +170,8 @@ int main(void) {
   test_huge("<14>", "\n", "!", mixlog_Loss_text);
   test_huge("<14>Jan", " ", "!", mixlog_Loss_text);
   test_huge("<14>Jan 5 23:59:01 UTC", " ", "2025: hi", mixlog_Loss_nothing);
+  test_huge("<14>Jan 5 23:59:01 2025 UTC", " ", "+8: hi", mixlog_Loss_nothing);
+  test_huge("<14>Jan 5 23:59:01 UTC +", "0", "8: hi", mixlog_Loss_text);
   test_huge("<14>Jan 5 23:59:01 ", "2025", "", mixlog_Loss_text);
   test_huge("<14>1 2027-01-05T23:59:01.", "9", " h p - - - hi", mixlog_Loss_nothing);
   test_huge("<14>1 - - - - - ", "[a]", " hi", mixlog_Loss_fields);
