@@ -678,3 +678,16 @@ test "a missing year is chosen with the sender's offset" {
     midyear,
   )
 }
+
+test "after the time, a word with a colon is a host only if it looks like an address" {
+  expect_named_line(
+    "<30>Jan  5 23:59:01 sshd:Failed password: root",
+    `<30>1 2027-01-05T23:59:01+01:00 192.0.2.7 - - - [inferred@32473 parts="year,offset,sender"] sshd:Failed password: root`,
+  )
+
+  host = each("fe80::1%eth0", "00:1A:2b:33:44:55")
+  expect_named_line(
+    "<30>Jan  5 23:59:01 {host} su: hi",
+    "<30>1 2027-01-05T23:59:01+01:00 {host} su - - [inferred@32473 parts=\"year,offset\"] hi",
+  )
+}
