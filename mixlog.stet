@@ -48,6 +48,11 @@ export fn parse(packet: [u8], arrival_micros: Int, offset_minutes: Int) -> Messa
   // Nothing is lost or made up.
   claim if succeeds { parts.account_for(result, said.body(packet), arrival_micros) }
 
+  // Text isn't taken for a name unless it's spelled as one.
+  claim if succeeds and result.style is not :rfc5424 {
+    has_likely_names(result, said.after_priority(said.body(packet)), arrival_micros)
+  }
+
   // These are tested here, since a value that broke a parameter's type would stop the C program.
   time = UnixMicros.of(arrival_micros) else fail :bad_arrival_time
   offset = Offset.of(offset_minutes) else fail :bad_offset
@@ -147,6 +152,13 @@ spec fn guesses_in(found: Message, body: [u8], arrival_micros: Int) -> Inferred 
     host: found.host.size > 0 and found.program.size == 0,
     clock: given is not none and said.lead(said.after_priority(body), arrival_micros).is_flagged,
   }
+}
+
+// The bytes are those after the priority, in a message that isn't RFC 5424.
+spec fn has_likely_names(found: Message, bytes: [u8], arrival_micros: Int) -> Bool {
+  found.host.size == 0
+    or found.host.bytes == said.lead(bytes, arrival_micros).host
+    or said.is_late_host(found.host)
 }
 
 pub data Written { size: Size, loss: Loss }
@@ -254,6 +266,7 @@ fn parse_older(priority: Priority, bytes: [u8], arrival: Arrival) -> Message {
   spec lead = said.lead(bytes, arrival.time)
   claim result.facility * 8 + result.severity == priority
   claim parts.account_for_older(result, bytes, arrival.time)
+  claim has_likely_names(result, bytes, arrival.time)
   claim result.time is some(sent) and match said.traditional_time(lead.rest, arrival.time) {
     some((given, _)) => arrival.fills_in(given, sent)
     none => sent.unix_micros() == arrival.time

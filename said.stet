@@ -85,6 +85,26 @@ spec fn is_host(word: [u8]) -> Bool {
     }
 }
 
+// Whether this word may be taken for a host after a time.
+pub spec fn is_late_host(word: [u8]) -> Bool {
+  opaque
+  is_host(word) and (not word.has(':') or is_address(word))
+}
+
+// Hex digits, dots and colons, and then perhaps "%" and a scope.
+pub spec fn is_address(word: [u8]) -> Bool {
+  opaque
+  (address, after_percent) = word.cut('%')
+  if not every byte in address { byte is '0'..='9' | 'a'..='f' | 'A'..='F' | '.' | ':' } {
+    return false
+  }
+
+  scope = after_percent else return true
+  scope.size > 0 and every byte in scope {
+    byte.is_letter() or byte.is_digit() or byte is '.' | '-' | '_'
+  }
+}
+
 spec fn is_all_digits(word: [u8]) -> Bool {
   every byte in word { '0' <= byte <= '9' }
 }

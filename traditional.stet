@@ -41,6 +41,10 @@ pub fn parse(priority: Priority, bytes: [u8], arrival: Arrival) -> Message? {
       and parts.account_for_traditional(found, after, before.host.size > 0)
   }
 
+  claim if result is some(found) and found.host.size > 0 and before.host.size == 0 {
+    said.is_late_host(found.host)
+  }
+
   lead = read_lead(bytes, arrival)
   (sent, inferred, after_time) = try read_time(lead.rest, arrival)
   var found = Message.new(:traditional, priority, sent)
@@ -328,6 +332,7 @@ fn at_word_end(rest: [u8]) -> Bool { rest.is_empty() or rest[0] == ' ' }
 fn read_late_host(bytes: [u8]) -> (Str, [u8]) {
   claim message.is_word(result.0, message.max_host)
   claim parts.after_host(bytes, result.0, read_tag(result.1) is not none) == result.1
+  claim result.0.size == 0 or said.is_late_host(result.0)
 
   // A message from the local machine has no host, and goes straight to its tag.
   start = skip_spaces(bytes)

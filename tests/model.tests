@@ -282,6 +282,33 @@ test "a well-formed traditional message is taken apart in full" (names: [Name; 3
   expect found.text == plain(text).bytes and not found.inferred.host
 }
 
+test "a program with no space after its colon stays text, and so does all that follows" (
+  names: [Name; 2],
+  text: Glyphs,
+) {
+  for rest in ["", " su: ", " : su[1]: "] {
+    sent = "p{name_of(names[0])}:w{name_of(names[1])}{rest} {plain(text)}"
+    found = mixlog.parse("<14>Oct 11 22:14:15 {sent}", now, 0)
+    expect found.host == "" and found.program == "" and found.text == sent.bytes
+  }
+}
+
+type AddressGroups = List<u16> where it.size <= 4
+
+test "an address is a host, in either case and with any scope" (
+  groups: [AddressGroups; 2],
+  scope: Name,
+) {
+  halves = groups.map(half => half.map(group => Int(group).hex(1)).join(":"))
+  ending = if scope.is_empty() { "" } else { "%{name_of(scope)}" }
+  for address in [halves.join("::"), "{halves[0]}::192.0.2.1", "0:{halves.join(":")}:f"] {
+    for host in [address + ending, address.upper_ascii() + ending] {
+      expect mixlog.parse("<14>Oct 11 22:14:15 {host} su: hi", now, 0).host == host
+      expect mixlog.parse("<14>Oct 11 22:14:15 {host} hi", now, 0).host == host
+    }
+  }
+}
+
 fn names_of(marks: Inferred) -> List<Str> {
   all: List<(Str, Bool)> = [
     ("priority", marks.priority),
