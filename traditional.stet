@@ -18,6 +18,9 @@ const months: [Str; 12] = [
 const host_bytes =
   ascii_set_where(c => c is 'a'..='z' | 'A'..='Z' | '0'..='9' | '.' | '-' | '_' | ':' | '%')
 
+const address_bytes = ascii_set("0123456789abcdefABCDEF.:")
+const scope_bytes = host_bytes.without(":%")
+
 const tag_bytes = ascii_set_where(c => '!' <= c <= '~' and c is not ':' | '[' | ']')
 
 // Reads what follows the priority, or returns none unless it has a time, after any words that may
@@ -348,6 +351,9 @@ fn read_host(bytes: [u8]) -> (Str, [u8])? {
   rest = bytes[host.size..]
   if not is_host(host.as_str()) or not at_word_end(rest) { return none }
 
+  // Any other word with a colon is likelier to be a program and its text, as in "sshd:Failed".
+  if host.has(':') and not is_address(host) { return none }
+
   // Before a tag, a dash says that there's no host. Otherwise it begins the text.
   if host is ['-'] and read_tag(skip_spaces(rest)) is none { return none }
   (message.empty_if_dash(host.as_str()), skip_spaces(rest))
@@ -357,6 +363,15 @@ fn read_host(bytes: [u8]) -> (Str, [u8])? {
 // "2001:db8::" is a host.
 fn is_host(word: Str) -> Bool {
   1 <= word.size <= message.max_host and (not word.ends_with(":") or word.ends_with("::"))
+}
+
+// Whether the word looks like an IPv6 or a MAC address, with or without a scope such as "%eth0".
+fn is_address(word: [u8]) -> Bool {
+  claim result == said.is_address(word)
+
+  rest = word[word.skip(0, address_bytes)..]
+  scope = rest.strip_prefix("%") else return rest.is_empty()
+  not scope.is_empty() and scope.skip(0, scope_bytes) == scope.size
 }
 
 // Some firewalls put a lone colon between the host and the tag. With no tag, it begins the text.

@@ -93,8 +93,9 @@ test "a lone colon is a separator only between a host and a program" {
 }
 
 test "only a whole word is a year or a zone" {
-  word = each("1969", "2029", "02025", "202", "2025x", "2001::", "utc", "UTC2", "UTC::", "AEST")
+  word = each("1969", "2029", "02025", "202", "2025x", "2001::", "utc", "UTC2", "AEST")
   expect parts_of(" {word} su: hi") == "{word}|su||hi"
+  expect parts_of(" UTC:: su: hi") == "|||UTC:: su: hi"
   expect parts_of(" +202 su: hi") == "|||+202 su: hi"
   expect parts_of(" Z su: hi") == "Z|su||hi"
 }
@@ -196,6 +197,12 @@ test "a host is a name or an address, and a tag is any printable word" {
   in_id = parse(13, concat([start, " h su[1", [byte], "2]: hi"]), today)?.process_id.size == 3
   expect in_program == (33 <= byte <= 126 and not ":[]".bytes.has(byte))
   expect in_id == in_program
+}
+
+test "a word that's nearly an address is a host only before the time" {
+  word = each("fe80::g", "fe80::1%", "fe80::1%a%b", "fe80::1%a:b", "a%b:c", "a-b:c", "web1:514")
+  expect parts_of(" {word} su: hi") == "|||{word} su: hi"
+  expect lead_of("{word}: ") == word
 }
 
 // Gives the host and the device's fields.
