@@ -691,3 +691,18 @@ test "after the time, a word with a colon is a host only if it looks like an add
     "<30>1 2027-01-05T23:59:01+01:00 {host} su - - [inferred@32473 parts=\"year,offset\"] hi",
   )
 }
+
+test "JSON and its like keep their beginning" {
+  expect_named_line(
+    `<13>Jan  5 23:59:01 web1 {"level": "warn", "n": 3}`,
+    `<13>1 2027-01-05T23:59:01+01:00 web1 - - - [inferred@32473 parts="year,offset,host"] {"level": "warn", "n": 3}`,
+  )
+  expect_named_line(
+    `<13>Jan  5 23:59:01 {'level': 'warn'}`,
+    `<13>1 2027-01-05T23:59:01+01:00 192.0.2.7 - - - [inferred@32473 parts="year,offset,sender"] {'level': 'warn'}`,
+  )
+  expect_named_line(
+    `<13>Jan  5 23:59:01 web1 app: {"level": "warn"}`,
+    `<13>1 2027-01-05T23:59:01+01:00 web1 app - - [inferred@32473 parts="year,offset"] {"level": "warn"}`,
+  )
+}
