@@ -123,7 +123,7 @@ pub spec fn begins_with_program(bytes: [u8]) -> Bool {
   opaque
   (_, start) = device_number(bytes.trim_start_chars(" "))
   size = start.skip(0, in_tag)
-  if not 1 <= size <= 48 or start[..size] == "-" { return false }
+  if not is_program(start[..size]) { return false }
 
   if start[size..].strip_prefix("[") is some(inside) {
     id_size = inside.skip(0, in_tag)
@@ -131,6 +131,13 @@ pub spec fn begins_with_program(bytes: [u8]) -> Bool {
   }
 
   start[0] == '%' and start[size..] is [':'] | [':', ' ', ..]
+}
+
+// Whether this word may be taken for a program, in a message that isn't RFC 5424.
+pub spec fn is_program(word: [u8]) -> Bool {
+  1 <= word.size <= 48
+    and word != "-"
+    and every byte in word { in_tag.has(byte) and byte is not '{' | '"' }
 }
 
 pub spec fn is_rfc5424(bytes: [u8]) -> Bool {

@@ -48,6 +48,8 @@ pub fn parse(priority: Priority, bytes: [u8], arrival: Arrival) -> Message? {
     said.is_late_host(found.host)
   }
 
+  claim if result is some(found) and found.program.size > 0 { said.is_program(found.program) }
+
   lead = read_lead(bytes, arrival)
   (sent, inferred, after_time) = try read_time(lead.rest, arrival)
   var found = Message.new(:traditional, priority, sent)
@@ -79,6 +81,7 @@ pub fn parse_timeless(priority: Priority, bytes: [u8], arrival: Arrival) -> Mess
       and found.time == arrival.stamp()
       and found.inferred == Inferred { time: true }
       and found.host.size == 0
+      and said.is_program(found.program)
       and parts.account_for_timeless(found, bytes, arrival.time)
   }
 
@@ -388,7 +391,7 @@ data Tag { program: Str, process_id: Str, text: [u8] }
 // whole.
 fn read_tag(bytes: [u8]) -> Tag? {
   claim if result is some(tag) {
-    tag.program.size > 0 and parts.after_tag(bytes, tag.program, tag.process_id) == tag.text
+    said.is_program(tag.program) and parts.after_tag(bytes, tag.program, tag.process_id) == tag.text
   }
 
   program = bytes.span(tag_bytes)

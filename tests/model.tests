@@ -309,6 +309,40 @@ test "an address is a host, in either case and with any scope" (
   }
 }
 
+// Pieces of a JSON string, which could pass for the end of a program or a host.
+const key_pieces: [Str] = ["a", " ", ":", ": ", "[1]:", "%", "/"]
+
+type KeyPieceIndex = Int where 0 <= it < key_pieces.size
+type Key = List<KeyPieceIndex> where it.size <= 4
+
+test "JSON is whole, whatever header comes before it" (pieces: Key, gear: Gear) {
+  key = pieces.map(index => key_pieces[index]).join("")
+  values: List<Text> = [
+    "\{\"{key}\": 1}",
+    "\{\"{key}\":\{\"b\": 1}}",
+    "\{ \"{key}\" : 1 }",
+    "[\{\"{key}\": 1}]",
+    "\"{key}\"",
+    "\{'{key}': 1}",
+  ]
+
+  timed = gear.opening()
+  starts: List<Text> = [
+    "",
+    "<14>",
+    "<14>7: ",
+    "{timed} ",
+    "{timed} h ",
+    "{timed} h : ",
+    "{timed} p: ",
+  ]
+  for start in starts {
+    for value in values {
+      expect mixlog.parse(start + value, now, 0).text.ends_with(value)
+    }
+  }
+}
+
 fn names_of(marks: Inferred) -> List<Str> {
   all: List<(Str, Bool)> = [
     ("priority", marks.priority),
