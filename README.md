@@ -91,6 +91,7 @@ These rules are for messages that aren't RFC 5424.
 
 - A host has ASCII letters, digits and `.-_:%`.
 - After the time, a word with a colon is a host only if it looks like an address. That's hex digits in either case, dots and colons, and then perhaps `%` and one or more letters, digits or `.-_`, as in `fe80::1%eth0`. Any other, such as `sshd:Failed`, begins the text.
+- A program's name has any bytes from `!` to `~` but `:`, `[`, `]`, `{` and `"`, so a JSON object stays whole. The `id` in `name[id]:` may have `{` and `"`.
 
 ## Routers, switches and firewalls
     <189>124: core1: 000456: *Jan  5 23:59:01 UTC: %SYS-5-CONFIG_I: Configured
@@ -141,6 +142,7 @@ A line that's too long loses the end of its free text. If it's too long with no 
 - A first word that only looks like a host or a program is taken as one. So `error: Jan  5 23:59:01 is too late` is from a host called `error`, and `items[3]: missing` is from a program called `items`.
 - Such a host also keeps the sender's name out. `Jan  5 23:59:01 link is down` is from `link`, with the `host` mark, whatever name you give.
 - A word with a colon needn't be a real address, so `add:face` is a host. After the time, `web1:514` isn't one, and no program is read after it. A plain program needs a space after its colon, so `sshd:Failed` gives none.
+- Only `{` and `"` keep structured text whole, so `web1 'level': 'warn'` has the program `'level'`. A real program with one of them in its name is text. JSON isn't taken apart into fields, and is cut as any text is.
 - A traditional message's host may have only ASCII letters, digits and `.-_:%`. One with any other byte, such as `src@web1` or `(none)`, begins the text, so no program is read after it. If it comes before the time, no time is read either.
 - An uptime such as `1d02h` isn't read as a time, so `31: 1d02h: %LINK-3-UPDOWN: up` is all text. Nor is `key=value` text read.
 - A relay that was built before the `clock` or the `sender` mark takes marks that have it for an ordinary element, and can drop them. Update the later relays first.
@@ -166,7 +168,7 @@ Reading a message, in `mixlog_parse` and `mixlog_rewrite`:
 - A missing offset is yours, as is that of CST, IST or BST with none in digits. A missing time is the arrival, and a missing priority is 13.
 - A year, offset, time or priority that's filled in sets its mark. So does a time with a `*` or `.` before it, a traditional host that no program follows, and an RFC 5424 header that isn't read to its end. There are no other marks, apart from an earlier relay's.
 - The counter, host and sequence number before a time are read by the rules above. All else before the time is a separator, or the `*` or `.`. The `device@32473` element has just the fields that apply, in order, with the right values.
-- A host that's read after the time is spelled by the rules above, so one with a colon looks like an address.
+- A host that's read after the time is spelled by the rules above, so one with a colon looks like an address. So is a program, with a time or without, so it never has `{` or `"` unless the message is RFC 5424.
 - A message with no time gets a program just when the rules above give it one.
 - An RFC 5424 host, program, process ID and message ID are all read, at least up to the first that the RFC doesn't allow.
 - If the structured data is read to its end, an earlier relay's marks are kept, wherever they stand in it.

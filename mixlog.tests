@@ -431,7 +431,7 @@ test "a message with no time may still have a program, and a counter before it" 
 
 test "with no time, a program is spelled as it is after one" {
   (program, id) = ("p".repeat(48), "1".repeat(128))
-  tag = each("%A:", "%A[1]:hi", "su[-]: hi", "su[]: hi", "{program}[{id}]: hi")
+  tag = each("%A:", "%A[1]:hi", "su[-]: hi", "su[]: hi", `su[{"]: hi`, "{program}[{id}]: hi")
   (found, timed) = (parse("  {tag}", now, 0), parse("2027-01-06T00:00:00Z {tag}", now, 0))
   expect not found.program.is_empty()
   expect found == Message { ..timed, inferred: Inferred { priority: true, time: true } }
@@ -444,6 +444,8 @@ test "any other message with no time is all text" {
     "%A hi",
     "su[1] hi",
     "-[1]: hi",
+    `%{A}: hi`,
+    `7: "su"[1]: hi`,
     "{"p".repeat(49)}[1]: hi",
     "su[{"1".repeat(129)}]: hi",
     "7:%A: hi",

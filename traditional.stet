@@ -23,6 +23,9 @@ const scope_bytes = host_bytes.without(":%")
 
 const tag_bytes = ascii_set_where(c => '!' <= c <= '~' and c is not ':' | '[' | ']')
 
+// A word with one of these is likelier to be the start of JSON.
+const program_bytes = tag_bytes.without(`{"`)
+
 // Reads what follows the priority, or returns none unless it has a time, after any words that may
 // come before one.
 pub fn parse(priority: Priority, bytes: [u8], arrival: Arrival) -> Message? {
@@ -394,7 +397,7 @@ fn read_tag(bytes: [u8]) -> Tag? {
     said.is_program(tag.program) and parts.after_tag(bytes, tag.program, tag.process_id) == tag.text
   }
 
-  program = bytes.span(tag_bytes)
+  program = bytes.span(program_bytes)
   if not 1 <= program.size <= message.max_program or program is ['-'] { return none }
 
   rest = bytes[program.size..]

@@ -187,7 +187,7 @@ test "a name that's too long for RFC 5424 stays in the text" {
   expect parts_of(" h su[{id}1]: hi") == "h?|||su[{id}1]: hi"
 }
 
-test "a host is a name or an address, and a tag is any printable word" {
+test "a host is a name or an address, and a tag is a printable word" {
   byte = u8(each(0..256))
   start = "Oct 11 22:14:15"
   in_host = parse(13, concat([start, " a", [byte], "b su: hi"]), today)?.host.size == 3
@@ -195,8 +195,8 @@ test "a host is a name or an address, and a tag is any printable word" {
 
   in_program = parse(13, concat([start, " h a", [byte], "b: hi"]), today)?.program.size == 3
   in_id = parse(13, concat([start, " h su[1", [byte], "2]: hi"]), today)?.process_id.size == 3
-  expect in_program == (33 <= byte <= 126 and not ":[]".bytes.has(byte))
-  expect in_id == in_program
+  expect in_id == (33 <= byte <= 126 and not ":[]".bytes.has(byte))
+  expect in_program == (in_id and not `{"`.bytes.has(byte))
 }
 
 test "a word that's nearly an address is a host only before the time" {
