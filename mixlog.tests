@@ -708,3 +708,29 @@ test "JSON and its like keep their beginning" {
     `<13>1 2027-01-05T23:59:01+01:00 web1 app - - [inferred@32473 parts="year,offset"] {"level": "warn"}`,
   )
 }
+
+test "a host may have an at sign, a slash or parentheses" {
+  expect_named_line(
+    "<30>Jan  5 23:59:01 src@web1 sshd[1]: hi",
+    `<30>1 2027-01-05T23:59:01+01:00 src@web1 sshd 1 - [inferred@32473 parts="year,offset"] hi`,
+  )
+  expect_named_line(
+    "<30>Jan  5 23:59:01 (none) kernel: hi",
+    `<30>1 2027-01-05T23:59:01+01:00 (none) kernel - - [inferred@32473 parts="year,offset"] hi`,
+  )
+  expect_named_line(
+    "<189>12: sw1/2: Jan  5 23:59:01 UTC: %SYS-5-RELOAD: now",
+    `<189>1 2027-01-05T23:59:01Z sw1/2 %SYS-5-RELOAD - - [inferred@32473 parts="year"][device@32473 counter="12"] now`,
+  )
+}
+
+test "a word with a slash may still be text or a program" {
+  expect_named_line(
+    "<30>Jan  5 23:59:01 /var is full",
+    `<30>1 2027-01-05T23:59:01+01:00 192.0.2.7 - - - [inferred@32473 parts="year,offset,sender"] /var is full`,
+  )
+  expect_named_line(
+    "<22>Jan  5 23:59:01 postfix/smtpd: hi",
+    `<22>1 2027-01-05T23:59:01+01:00 192.0.2.7 postfix/smtpd - - [inferred@32473 parts="year,offset,sender"] hi`,
+  )
+}
