@@ -157,7 +157,7 @@ spec fn guesses_in(found: Message, body: [u8], arrival_micros: Int) -> Inferred 
 // The bytes are those after the priority, in a message that isn't RFC 5424.
 spec fn has_likely_names(found: Message, bytes: [u8], arrival_micros: Int) -> Bool {
   is_late = found.host.size > 0 and found.host.bytes != said.lead(bytes, arrival_micros).host
-  (not is_late or said.is_late_host(found.host))
+  (not is_late or said.is_late_host(found.host, found.program.size > 0))
     and (found.program.size == 0 or said.is_program(found.program))
 }
 

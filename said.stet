@@ -80,15 +80,19 @@ spec fn is_host(word: [u8]) -> Bool {
   word.size <= 255
     and word != "-"
     and word.ends_with(":") == word.ends_with("::")
-    and every byte in word {
-      byte.is_letter() or byte.is_digit() or byte is '.' | '-' | '_' | ':' | '%'
-    }
+    and every byte in word { is_in_plain_host(byte) or byte is '@' | '/' | '(' | ')' }
+}
+
+spec fn is_in_plain_host(byte: u8) -> Bool {
+  byte.is_letter() or byte.is_digit() or byte is '.' | '-' | '_' | ':' | '%'
 }
 
 // Whether this word may be taken for a host after a time.
-pub spec fn is_late_host(word: [u8]) -> Bool {
+pub spec fn is_late_host(word: [u8], has_program: Bool) -> Bool {
   opaque
-  is_host(word) and (not word.has(':') or is_address(word))
+  is_host(word)
+    and (not word.has(':') or is_address(word))
+    and (has_program or every byte in word { is_in_plain_host(byte) })
 }
 
 // Hex digits, dots and colons, and then perhaps "%" and a scope.

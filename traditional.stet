@@ -48,7 +48,7 @@ pub fn parse(priority: Priority, bytes: [u8], arrival: Arrival) -> Message? {
   }
 
   claim if result is some(found) and found.host.size > 0 and before.host.size == 0 {
-    said.is_late_host(found.host)
+    said.is_late_host(found.host, found.program.size > 0)
   }
 
   claim if result is some(found) and found.program.size > 0 { said.is_program(found.program) }
@@ -341,7 +341,7 @@ fn at_word_end(rest: [u8]) -> Bool { rest.is_empty() or rest[0] == ' ' }
 fn read_late_host(bytes: [u8]) -> (Str, [u8]) {
   claim message.is_word(result.0, message.max_host)
   claim parts.after_host(bytes, result.0, read_tag(result.1) is not none) == result.1
-  claim result.0.size == 0 or said.is_late_host(result.0)
+  claim result.0.size == 0 or said.is_late_host(result.0, read_tag(result.1) is not none)
 
   // A message from the local machine has no host, and goes straight to its tag.
   start = skip_spaces(bytes)

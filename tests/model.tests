@@ -1,7 +1,7 @@
 // Compares whole rewrites with a plain model, and tries the rules on jumbled messages.
 
 import time
-import ../message { Inferred }
+import ../message { Message, Inferred }
 import ../mixlog
 
 // This is 2027-01-06T00:00:00Z.
@@ -293,6 +293,33 @@ test "a program with no space after its colon stays text, and so does all that f
   }
 }
 
+test "a host with @, / or parentheses is read as any other, but after the time needs a program" (
+  names: [Name; 2],
+  gear: Gear,
+) {
+  for sign in ["@", "/", "(", ")"] {
+    host = name_of(names[0]) + sign + name_of(names[1])
+    timed = Gear { ..gear, host: :nowhere }.opening()
+    early = Gear { ..gear, host: :before_time }.opening()
+    packets: List<Text> = [
+      "{timed} core1 p: hi",
+      "{timed} core1 : p[1]: hi",
+      "{early} p: hi",
+      early,
+    ]
+    for packet in packets {
+      renamed = packet.replace("core1", host)
+      expect mixlog.parse(renamed, now, 0) == Message { ..mixlog.parse(packet, now, 0), host }
+    }
+
+    for rest in ["", " is full", " : is full", " is:full", ":514 p: hi"] {
+      packet = "{timed} {host}{rest}"
+      found = mixlog.parse(packet, now, 0)
+      expect found.host == "" and found.program == "" and found.text == (host + rest).bytes
+    }
+  }
+}
+
 type AddressGroups = List<u16> where it.size <= 4
 
 test "an address is a host, in either case and with any scope" (
@@ -419,6 +446,8 @@ const fragments: [Str] = [
   ": ",
   "*",
   ".",
+  "/",
+  "\{",
   "Oct 11 22:14:15",
   "\n",
   "\r",
