@@ -27,7 +27,7 @@
 - A time that doesn't exist, such as February 30 or a leap second, counts as no time.
 - February 29 with no year goes to the nearest leap year, even if that's years ahead.
 - A time keeps its sender's offset, which is written as `+hh:mm` or `-hh:mm`, or as `Z` if it's zero. Its fraction is cut to microseconds, and written with 0, 3 or 6 digits.
-- After a traditional time, `name:` and a space, or `name[id]:`, is the program. One word before that is the host, so "Starting backup: done" from a sender that gives neither is read as both. A host that a program follows is never marked.
+- After a traditional time, `name:` and a space, or `name[id]:`, is the program. One word before that is the host, if it's spelled as README.md says, so "Starting backup: done" from a sender that gives neither is read as both. A host that a program follows is never marked.
 - A lone `-` is never a name. In `- su[-]: hi` it means that there's no host and no process ID. In any other place in a traditional message, it's text, so a message that begins `-: Jan  5 23:59:01` has no time.
 - After the time, a lone colon with no host directly before it is text, as in `core1: Jan  5 23:59:01 : %SYS-5-RELOAD: now` and `Jan  5 23:59:01 - : su: hi`. No program is read after it, even if the collector gives a name.
 - Before the time, a host that ends in `::` still needs its own colon, as in `2001:db8:::`.

@@ -90,6 +90,7 @@ A year that comes first, or after the time of day, is four digits, from 1970 to 
 These rules are for messages that aren't RFC 5424.
 
 - A host has ASCII letters, digits and `.-_:%`.
+- It may also have `@`, `/`, `(` and `)`, as in `src@web1` or `(none)`, if it's before the time, or if a program follows it, directly or after a lone colon. Otherwise such a word begins the text, as in `/var is full`.
 - After the time, a word with a colon is a host only if it looks like an address. That's hex digits in either case, dots and colons, and then perhaps `%` and one or more letters, digits or `.-_`, as in `fe80::1%eth0`. Any other, such as `sshd:Failed`, begins the text.
 - A program's name has any bytes from `!` to `~` but `:`, `[`, `]`, `{` and `"`, so a JSON object stays whole. The `id` in `name[id]:` may have `{` and `"`.
 
@@ -143,7 +144,8 @@ A line that's too long loses the end of its free text. If it's too long with no 
 - Such a host also keeps the sender's name out. `Jan  5 23:59:01 link is down` is from `link`, with the `host` mark, whatever name you give.
 - A word with a colon needn't be a real address, so `add:face` is a host. After the time, `web1:514` isn't one, and no program is read after it. A plain program needs a space after its colon, so `sshd:Failed` gives none.
 - Only `{` and `"` keep structured text whole, so `web1 'level': 'warn'` has the program `'level'`. A real program with one of them in its name is text. JSON isn't taken apart into fields, and is cut as any text is.
-- A traditional message's host may have only ASCII letters, digits and `.-_:%`. One with any other byte, such as `src@web1` or `(none)`, begins the text, so no program is read after it. If it comes before the time, no time is read either.
+- A host with a byte that isn't listed, such as `büro-fw` or `web1,web2`, begins the text, so no program is read after it. If it comes before the time, no time is read either.
+- After the time, `src@web1 last message repeated` has no host, since no program follows. But `/usr/bin/backup error: disk full` is from `/usr/bin/backup`, with no mark.
 - An uptime such as `1d02h` isn't read as a time, so `31: 1d02h: %LINK-3-UPDOWN: up` is all text. Nor is `key=value` text read.
 - A relay that was built before the `clock` or the `sender` mark takes marks that have it for an ordinary element, and can drop them. Update the later relays first.
 - A leap second counts as no time, so the message gets its arrival time, and its header is text.

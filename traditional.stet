@@ -14,12 +14,12 @@ const months: [Str; 12] = [
   "Jan", "Feb", "Mar", "Apr", "May", "Jun", "Jul", "Aug", "Sep", "Oct", "Nov", "Dec",
 ]
 
-// These cover names, and IPv4 and IPv6 addresses.
-const host_bytes =
-  ascii_set_where(c => c is 'a'..='z' | 'A'..='Z' | '0'..='9' | '.' | '-' | '_' | ':' | '%')
+// These cover names, IPv4 and IPv6 addresses, and the likes of "src@web1", "sw1/2" and "(none)".
+const host_bytes = ascii_set_where(c => c.is_letter() or c.is_digit() or ".-_:%@/()".has(c))
+const unusual_host_bytes = ascii_set("@/()")
 
 const address_bytes = ascii_set("0123456789abcdefABCDEF.:")
-const scope_bytes = host_bytes.without(":%")
+const scope_bytes = host_bytes.without(":%@/()")
 
 const tag_bytes = ascii_set_where(c => '!' <= c <= '~' and c is not ':' | '[' | ']')
 
@@ -361,8 +361,13 @@ fn read_host(bytes: [u8]) -> (Str, [u8])? {
   if host.has(':') and not is_address(host) { return none }
 
   // Before a tag, a dash says that there's no host. Otherwise it begins the text.
-  if host is ['-'] and read_tag(skip_spaces(rest)) is none { return none }
-  (message.empty_if_dash(host.as_str()), skip_spaces(rest))
+  next = skip_spaces(rest)
+  if host is ['-'] and read_tag(next) is none { return none }
+
+  // With no tag after it, a word such as "/var" is likelier to be text.
+  is_unusual = host.find_in(unusual_host_bytes) is not none
+  if is_unusual and read_tag(skip_separator(next)) is none { return none }
+  (message.empty_if_dash(host.as_str()), next)
 }
 
 // The word is a run of `host_bytes`. Of those that end with a colon, only an IPv6 address such as

@@ -191,7 +191,11 @@ test "a host is a name or an address, and a tag is a printable word" {
   byte = u8(each(0..256))
   start = "Oct 11 22:14:15"
   in_host = parse(13, concat([start, " a", [byte], "b su: hi"]), today)?.host.size == 3
-  expect in_host == (byte.is_letter() or byte.is_digit() or ".-_:%".bytes.has(byte))
+  expect in_host == (byte.is_letter() or byte.is_digit() or ".-_:%@/()".bytes.has(byte))
+  expect in_host == (parse(13, concat(["a", [byte], "b: ", start]), today)?.host.size == 3)
+
+  with_no_program = parse(13, concat([start, " a", [byte], "b hi"]), today)?.host.size == 3
+  expect with_no_program == (in_host and not "@/()".bytes.has(byte))
 
   in_program = parse(13, concat([start, " h a", [byte], "b: hi"]), today)?.program.size == 3
   in_id = parse(13, concat([start, " h su[1", [byte], "2]: hi"]), today)?.process_id.size == 3
@@ -200,7 +204,17 @@ test "a host is a name or an address, and a tag is a printable word" {
 }
 
 test "a word that's nearly an address is a host only before the time" {
-  word = each("fe80::g", "fe80::1%", "fe80::1%a%b", "fe80::1%a:b", "a%b:c", "a-b:c", "web1:514")
+  word = each(
+    "fe80::g",
+    "fe80::1%",
+    "fe80::1%a%b",
+    "fe80::1%a:b",
+    "a%b:c",
+    "a-b:c",
+    "web1:514",
+    "a@fe80::1",
+    "fe80::1%eth0/1",
+  )
   expect parts_of(" {word} su: hi") == "|||{word} su: hi"
   expect lead_of("{word}: ") == word
 }
@@ -232,7 +246,9 @@ test lead_of {
   ":: "              => none
   "-: "              => none
   "%h: "             => none
-  "a/b: "            => none
+  "a/b: "            => "a/b"
+  "a,b: "            => none
+  "%a/b: "           => none
   "h "               => none
   "7:"               => none
   "h:"               => none

@@ -187,6 +187,9 @@ int main(void) {
   test_huge("<14>: 2027", " ", "Jan 5 23:59:01 hi", mixlog_Loss_nothing);
   test_huge("<14>.2027-01-05T23:59:01.", "9", "Z: hi", mixlog_Loss_nothing);
   test_huge("<14>Jan 5 23:59:01 h :", " ", "%A: hi", mixlog_Loss_nothing);
+  test_huge("<14>Jan 5 23:59:01 a/b :", " ", "%A: hi", mixlog_Loss_nothing);
+  test_huge("<14>Jan 5 23:59:01 ", "a/", " su: hi", mixlog_Loss_text);
+  test_huge("<14>Jan 5 23:59:01 ", "f:", "f%eth0 su: hi", mixlog_Loss_text);
   test_huge("<14>7:", " ", "%A: hi", mixlog_Loss_nothing);
   test_huge("<14>su[", "1", "]: hi", mixlog_Loss_text);
   puts("The C tests passed.");
