@@ -1,7 +1,7 @@
 # Notes
 
 ## Open questions
-- **What should become of a sender's name that RFC 5424 can't carry as a host?** That's a lone `-`, a name of over 255 bytes, or one with a byte outside `!` to `~`, as an inventory's `Main firewall` or `büro-fw` has. It's taken as no name, so the message still goes out, with `-` and no `sender` mark, and the call doesn't fail. Written as it is, it could split the line or forge its header (rules 1, 6 and 8). Shortened or respelled, it could name another device, and refusing it would lose the message.
+None.
 
 ## Rules that must always hold
 1. One message never becomes two lines, whatever line breaks it contains.
@@ -17,6 +17,7 @@
 11. A host that's read from the message is never replaced, even one with the `host` mark. An RFC 5424 message keeps the host that it came with, even `-`.
 12. A host that came from the collector never goes out without the `sender` mark. No other message gets that mark, unless an earlier relay set it.
 13. With no name, or an empty one, no host is filled in, and callers that give no name need no change to their source.
+14. A name that RFC 5424 can't carry as a host counts as none, and is never shortened or respelled. That's a lone `-`, a name of over 255 bytes, or one with a byte outside `!` to `~`. The message still goes out, with `-` and no `sender` mark, and the call doesn't fail.
 
 ## Other rules
 - Line feeds, carriage returns and zero bytes at the end of a message are framing, and are dropped. A message with nothing else is empty.

@@ -43,3 +43,9 @@ These add to the ten above, with the same arrival, offset and name. Each was see
 13. **One bad value turns every field into text.** In `<30>1 - h su - - [a user="root"][b path="C:\"] hi`, the sender didn't escape a final `\`, so the whole element `a` isn't read either. A space between two elements makes the second one text, with no mark, so a limit of 30 cuts the marks off `<30>1 - h su - - [a x="1"] [inferred@32473 parts="year,clock"] hi`.
 14. **A program with no space after its colon can become the host.** `<30>Jan  5 23:59:01 sshd:Failed password: root` is from `sshd:Failed`, with the program `password` and no `host` mark. RFC 3164 doesn't ask for that space. A second time does the same: `<30>Jan  5 23:59:01 2027-01-05T22:59:01.5Z app: x` is from `2027-01-05T22:59:01.5Z`. Should a host with a colon have to be an IPv6 address?
 15. **The small collector loses datagrams without a word while its output is blocked.** With its reader paused, it printed 979 of 2,000, and nothing on standard error. That's usual for UDP, but README.md doesn't warn someone who builds on it.
+
+## 2027-01-07, the owner's answers
+Items 1 to 15 above are all decided.
+- **Changed:** the hosts in 2, the JSON in 3, `-05:00` in 4, `+0100` in 5, and 11 and 14. README.md has the rules.
+- **Made a rule:** 8, which is rule 14 in NOTES.md.
+- All the rest stays as the program behaves.
