@@ -14,6 +14,8 @@ In January 2027, it prints:
 
     <34>1 2026-12-31T23:59:58+01:00 gate su 77 - [inferred@32473 parts="year,offset"] failed
 
+While its output is blocked, the small collector reads nothing. Once the socket's buffer is full, it loses datagrams, and doesn't say so.
+
 test/hosts.sh runs the C tests and the collector's.
 
 ## Call it
@@ -138,7 +140,11 @@ A line that's too long loses the end of its free text. If it's too long with no 
 ## Limits
 - A zone that isn't listed isn't known. `22:14:15 AEST: hi` gets your offset, with its mark, and a program called `AEST`.
 - A host or a first word that looks like a year, a listed zone or an offset is taken as one, with no mark. So `Oct 11 22:14:15 2000 packets dropped` is filed in the year 2000, and `Oct 11 22:14:15 UTC -5 degrees` at -05:00.
-- An offset in another form or place isn't read, and is taken for text or a host. After a listed zone, the time then has that zone's offset with no mark, as in `GMT +530`, `GMT 2026 +8` and `GMT: +08:00`. Nor is an offset read as a word of its own after an RFC 3339 time.
+- An offset in another form or place isn't read, and is taken for text or a host. After a listed zone, the time then has that zone's offset with no mark, as in `GMT +530`, `GMT 2026 +8` and `GMT: +08:00`.
+- `GMT+08:00`, with no space, isn't read. The time gets your offset, with its mark, and the text begins at that word.
+- An RFC 3339 time's offset needs its minutes, so `2027-01-05T23:59:01+01` counts as no time. Nor can a space come before it: `2027-01-05T23:59:01 +0100` gets your offset, with its mark.
+- `PM` isn't read. `Jan  5 11:59:01 PM sshd[1]: hi` is twelve hours early, and is from a host called `PM`.
+- A space in place of `T` isn't read, so `2027-01-05 23:59:01` counts as no time. In either style, the message gets its arrival time, and its header is text.
 - A host that a program follows isn't marked, so "Starting backup: done" from a sender that gives neither is read as both.
 - A first word that only looks like a host or a program is taken as one. So `error: Jan  5 23:59:01 is too late` is from a host called `error`, and `items[3]: missing` is from a program called `items`.
 - Such a host also keeps the sender's name out. `Jan  5 23:59:01 link is down` is from `link`, with the `host` mark, whatever name you give.
@@ -149,6 +155,8 @@ A line that's too long loses the end of its free text. If it's too long with no 
 - An uptime such as `1d02h` isn't read as a time, so `31: 1d02h: %LINK-3-UPDOWN: up` is all text. Nor is `key=value` text read.
 - A relay that was built before the `clock` or the `sender` mark takes marks that have it for an ordinary element, and can drop them. Update the later relays first.
 - A leap second counts as no time, so the message gets its arrival time, and its header is text.
+- An RFC 5424 header that's a word short is misread. `<30>1 - h su 7 [a user="root"] hi` has the message ID `[a`, the text `user="root"] hi` and the `layout` mark.
+- One bad value makes all fields text, with the `layout` mark. In `[a user="root"][b path="C:\"]`, the last `\` isn't escaped, so `user` isn't read either.
 - Only the exact element that this library writes counts as an earlier relay's marks. One that another program has altered, such as by reordering its names, is an ordinary element. It can be dropped, or follow new marks with the same name. If dropping an added field makes it exact again, a second relay reads it as marks, and writes those first.
 - Any RFC 5424 sender can write the exact marks element, and is then taken for an earlier relay. So the `sender` mark is no evidence of where a message came from.
 - The marks use 32473, the enterprise number for examples, which other software may use too.
@@ -170,7 +178,7 @@ Reading a message, in `mixlog_parse` and `mixlog_rewrite`:
 - A missing offset is yours, as is that of CST, IST or BST with none in digits. A missing time is the arrival, and a missing priority is 13.
 - A year, offset, time or priority that's filled in sets its mark. So does a time with a `*` or `.` before it, a traditional host that no program follows, and an RFC 5424 header that isn't read to its end. There are no other marks, apart from an earlier relay's.
 - The counter, host and sequence number before a time are read by the rules above. All else before the time is a separator, or the `*` or `.`. The `device@32473` element has just the fields that apply, in order, with the right values.
-- A host that's read after the time is spelled by the rules above, so one with a colon looks like an address. So is a program, with a time or without, so it never has `{` or `"` unless the message is RFC 5424.
+- In a message that isn't RFC 5424, a host or a program that's read is spelled by the rules above. After the time, a host with a colon looks like an address, and one with `@`, `/`, `(` or `)` has a program. No program has `{` or `"`, with a time or without.
 - A message with no time gets a program just when the rules above give it one.
 - An RFC 5424 host, program, process ID and message ID are all read, at least up to the first that the RFC doesn't allow.
 - If the structured data is read to its end, an earlier relay's marks are kept, wherever they stand in it.
@@ -193,7 +201,8 @@ The proofs compare the code with plain definitions that are written apart from i
 
 ## What's only tested
 - That the host and the program after a traditional time are found, and that well-formed structured data is taken apart. The proofs would allow a reader that gave up early on those, and kept the rest as text.
-- The longest that a host, program, ID or field name may be, and the bytes that it may have. For most of those, the proofs use the code's own limits.
+- That a JSON object in a traditional message's text stays whole.
+- The longest that an ID or a field's name, or an RFC 5424 host or program, may be, and the bytes that it may have. For most of those, the proofs use the code's own limits.
 - That the `clock` and `sender` marks last through a chain of relays. It's proved that each line has the marks that were read, but only tested that the next relay reads that line's structured data to its end.
 - That an earlier relay's marks are kept if the structured data breaks off after them.
 - That the line is valid RFC 5424, by the examples in the RFC, and that a second relay leaves a line as it is, apart from the altered marks under Limits.

@@ -734,3 +734,22 @@ test "a word with a slash may still be text or a program" {
     `<22>1 2027-01-05T23:59:01+01:00 192.0.2.7 postfix/smtpd - - [inferred@32473 parts="year,offset,sender"] hi`,
   )
 }
+
+test "PM and GMT+08:00 are no part of a time" {
+  expect_named_line(
+    "<30>Jan  5 11:59:01 PM sshd[1]: hi",
+    `<30>1 2027-01-05T11:59:01+01:00 PM sshd 1 - [inferred@32473 parts="year,offset"] hi`,
+  )
+  expect_named_line(
+    "<30>Jan  5 23:59:01 GMT+08:00 sw1 su: hi",
+    `<30>1 2027-01-05T23:59:01+01:00 192.0.2.7 - - - [inferred@32473 parts="year,offset,sender"] GMT+08:00 sw1 su: hi`,
+  )
+}
+
+test "there's no time with a space in place of T, or with an offset that lacks its minutes" {
+  text = "{each("", "1 ")}{each("2027-01-05 23:59:01", "2027-01-05T23:59:01+01")} web1 su: hi"
+  expect_named_line(
+    "<30>{text}",
+    `<30>1 2027-01-06T00:00:00Z 192.0.2.7 - - - [inferred@32473 parts="time,sender"] ` + text,
+  )
+}
