@@ -1,7 +1,5 @@
 import ./message { Style }
-
-// This is 2027-01-06T00:00:00Z.
-const now = 1_799_193_600_000_000
+import ./test/helpers { now, address, relayed, expect_line }
 
 fn style_of(packet: Str) -> Style { parse(packet, now, 0).style }
 
@@ -48,12 +46,6 @@ test "an arrival time or an offset that's out of range is refused" {
   expect parse("hi", each(-1, 253_402_300_800_000_000, Int.max_value()), 0) fails :bad_arrival_time
   expect parse("hi", now, each(-1440, 1440, Int.min_value())) fails :bad_offset
   expect parse("hi", each(0, 253_402_300_799_999_999), each(-1439, 1439)) succeeds
-}
-
-fn relayed(packet: [u8], limit: Size) -> (Text, Loss) {
-  var buffer = List.filled(limit, u8(0))
-  written = rewrite(packet, now, 60, edit buffer)
-  (buffer[..written.size].utf8() else panic("the line isn't UTF-8"), written.loss)
 }
 
 fn rewritten(packet: Str) -> Text { relayed(packet, 1024).0 }
@@ -177,15 +169,6 @@ test "a dash that begins the text isn't taken for a name, and lost" {
     == start + ` reading - - - [inferred@32473 parts="host"] -: no data`
 }
 
-// Expects this line, and that `parse` gives the parts and the marks that are in it.
-fn expect_line(packet: Str, expected: Str, arrival: Int = now, offset: Int = 60) {
-  var buffer = List.filled(480, u8(0))
-  written = rewrite(packet, arrival, offset, edit buffer)
-  expect buffer[..written.size].utf8_lossy() == expected
-  expect Message { ..parse(packet, arrival, offset), style: :rfc5424 } == parse(expected, 0, 0)
-  expect rewritten(expected) == expected
-}
-
 test "a zone after the time of day is the sender's offset" {
   expect_line(
     "<189>Jan  5 23:59:01.123 UTC: %SYS-5-CONFIG_I: Configured",
@@ -225,12 +208,12 @@ test "a missing year is chosen with the sender's zone" {
   expect_line(
     "<13>Jan  1 00:00:00 UTC gate su: hi",
     `<13>1 2027-01-01T00:00:00Z gate su - - [inferred@32473 parts="year"] hi`,
-    midyear,
+    arrival: midyear,
   )
   expect_line(
     "<13>Jan  1 00:00:00 JST gate su: hi",
     `<13>1 2028-01-01T00:00:00+09:00 gate su - - [inferred@32473 parts="year"] hi`,
-    midyear,
+    arrival: midyear,
   )
 }
 
@@ -484,7 +467,7 @@ const hostless: [Str] = [
 
 test "the sender's name becomes a missing host, with its mark, and nothing else changes" {
   packet = each(hostless)
-  name = each("192.0.2.7", "2001:db8::7", "fw1.example.net", "--", `a"]\[=`, "h".repeat(255))
+  name = each(address, "2001:db8::7", "fw1.example.net", "--", `a"]\[=`, "h".repeat(255))
   var expected = parse(packet, now, 60)
   expected.host = name
   expected.inferred.sender = true
@@ -501,7 +484,7 @@ test "the sender's name never replaces a host, or an RFC 5424 dash" {
     "<30>1 - büro app - - - hi",
     `<30>1 - - app - - [inferred@32473 parts="sender"] hi`,
   )
-  expect parse_from(packet, now, 60, "192.0.2.7") == parse(packet, now, 60)
+  expect parse_from(packet, now, 60, address) == parse(packet, now, 60)
 }
 
 test "a name that's empty, or that RFC 5424 can't carry, counts as none" {
@@ -524,66 +507,59 @@ test "a name doesn't change what's refused" {
   expect parse_from("hi", now, 1440, "fw1") fails :bad_offset
 }
 
-fn relayed_from(name: Str, packet: Str, limit: Size = 480) -> (Text, Loss) {
-  var buffer = List.filled(limit, u8(0))
-  written = rewrite_from(packet, now, 60, name, edit buffer)
-  (buffer[..written.size].utf8() else panic("the line isn't UTF-8"), written.loss)
-}
-
-// Expects this line, that `parse_from` gives the parts and the marks that are in it, and that a
-// second relay leaves it as it is, though it has its own name for the first.
-fn expect_named_line(packet: Str, expected: Str, name: Str = "192.0.2.7") {
-  expect relayed_from(name, packet) == (expected, :nothing)
-  expect Message { ..parse_from(packet, now, 60, name), style: :rfc5424 } == parse(expected, 0, 0)
-  expect relayed_from("relay1", expected) == (expected, :nothing)
-}
-
 test "a message with a time and no host goes out with the sender's name" {
-  expect_named_line(
+  expect_line(
     "<166>2027-01-05T23:59:01Z: %ASA-6-302013: Built",
     `<166>1 2027-01-05T23:59:01Z 192.0.2.7 %ASA-6-302013 - - [inferred@32473 parts="sender"] Built`,
+    address,
   )
-  expect_named_line(
+  expect_line(
     "<187>9: *Mar  1 00:00:48.123: %LINK-3-UPDOWN: Gi0/1 up",
     `<187>1 2027-03-01T00:00:48.123+01:00 192.0.2.7 %LINK-3-UPDOWN - - [inferred@32473 parts="year,offset,clock,sender"][device@32473 arrived="2027-01-06T00:00:00Z" counter="9"] Gi0/1 up`,
+    address,
   )
-  expect_named_line(
+  expect_line(
     "<34>Jan  5 23:59:01 - su[77]: failed",
     `<34>1 2027-01-05T23:59:01+01:00 192.0.2.7 su 77 - [inferred@32473 parts="year,offset,sender"] failed`,
+    address,
   )
 }
 
 const nameless = "<166>%ASA-6-302013: Built"
 
 test "a message with no time gets the name too, keeps its style, and has no host mark" {
-  expect_named_line(
+  expect_line(
     nameless,
     `<166>1 2027-01-06T00:00:00Z 192.0.2.7 %ASA-6-302013 - - [inferred@32473 parts="time,sender"] Built`,
+    address,
   )
-  expect_named_line(
+  expect_line(
     "link is down",
     `<13>1 2027-01-06T00:00:00Z 192.0.2.7 - - - [inferred@32473 parts="priority,time,sender"] link is down`,
+    address,
   )
-  expect parse_from(nameless, now, 60, "192.0.2.7").style is :traditional
-  expect parse_from("link is down", now, 60, "192.0.2.7").style is :unrecognized
+  expect parse_from(nameless, now, 60, address).style is :traditional
+  expect parse_from("link is down", now, 60, address).style is :unrecognized
 }
 
 test "a message with a host of its own goes out with that" {
-  expect_named_line(
+  expect_line(
     "<189>core1: Jan  5 23:59:01 UTC: %SYS-5-RELOAD: now",
     `<189>1 2027-01-05T23:59:01Z core1 %SYS-5-RELOAD - - [inferred@32473 parts="year"] now`,
+    address,
   )
-  expect_named_line(
+  expect_line(
     "<13>Jan  5 23:59:01 web1 disk is full",
     `<13>1 2027-01-05T23:59:01+01:00 web1 - - - [inferred@32473 parts="year,offset,host"] disk is full`,
+    address,
   )
 }
 
 test "an RFC 5424 message goes out the same with a name and without" {
-  name = each("192.0.2.7", "")
+  name = each(address, "")
   from_device = "<30>1 2027-01-05T23:59:01Z - app - - - hi"
-  expect_named_line(from_device, from_device, name)
-  expect_named_line(
+  expect_line(from_device, from_device, name)
+  expect_line(
     `<30>1 2027-01-05T23:59:01Z fw1 app - - [a b="c"][inferred@32473 parts="year,sender"] hi`,
     `<30>1 2027-01-05T23:59:01Z fw1 app - - [inferred@32473 parts="year,sender"][a b="c"] hi`,
     name,
@@ -591,78 +567,78 @@ test "an RFC 5424 message goes out the same with a name and without" {
 }
 
 test "a lone colon with no host directly before it is text, even with a name" {
-  expect_named_line(
+  expect_line(
     "<189>core1: Jan  5 23:59:01 : %SYS-5-RELOAD: now",
     `<189>1 2027-01-05T23:59:01+01:00 core1 - - - [inferred@32473 parts="year,offset,host"] : %SYS-5-RELOAD: now`,
+    address,
   )
-  expect_named_line(
+  expect_line(
     "<189>Jan  5 23:59:01 : %SYS-5-RELOAD: now",
     `<189>1 2027-01-05T23:59:01+01:00 192.0.2.7 - - - [inferred@32473 parts="year,offset,sender"] : %SYS-5-RELOAD: now`,
+    address,
   )
 }
 
 test "the name may be a domain name or an IPv6 address" {
   name = each("fw1.example.net", "2001:db8::7")
   after_host = `%ASA-6-302013 - - [inferred@32473 parts="time,sender"] Built`
-  expect_named_line(nameless, "<166>1 2027-01-06T00:00:00Z {name} {after_host}", name)
+  expect_line(nameless, "<166>1 2027-01-06T00:00:00Z {name} {after_host}", name)
 }
 
 test "with no name that can be used, the host is a dash" {
   expected = `<166>1 2027-01-06T00:00:00Z - %ASA-6-302013 - - [inferred@32473 parts="time"] Built`
   expect_line(nameless, expected)
-  expect_named_line(nameless, expected, each("", "-", "fw1 su - - -", "fw1\n<0>1"))
+  expect_line(nameless, expected, each("", "-", "fw1 su - - -", "fw1\n<0>1"))
 }
 
 test "when space is tight, the sender's name and its mark are part of the header" {
-  name = "192.0.2.7"
   head =
     `<166>1 2027-01-06T00:00:00Z 192.0.2.7 %ASA-6-302013 - - [inferred@32473 parts="time,sender"]`
-  expect relayed_from(name, nameless, 98) == ("{head} Built", :nothing)
-  expect relayed_from(name, nameless, 96) == ("{head} Bui", :text)
-  expect relayed_from(name, nameless, 92) == (head, :text)
-  expect relayed_from(name, nameless, 91) fails :no_room(92)
+  expect relayed(nameless, 98, address) == ("{head} Built", :nothing)
+  expect relayed(nameless, 96, address) == ("{head} Bui", :text)
+  expect relayed(nameless, 92, address) == (head, :text)
+  expect relayed(nameless, 91, address) fails :no_room(92)
 }
 
 test "an RFC 3339 offset may lack its colon, in either style" {
-  expect_named_line(
+  expect_line(
     "<30>2027-01-05T23:59:01+0100 web1 su: hi",
     "<30>1 2027-01-05T23:59:01+01:00 web1 su - - - hi",
   )
-  expect_named_line(
+  expect_line(
     `<30>1 2027-01-05T23:59:01.5-0330 web1 su - - [a b="c"] hi`,
     `<30>1 2027-01-05T23:59:01.500-03:30 web1 su - - [a b="c"] hi`,
   )
 }
 
 test "an offset may come after a zone's name, before one, or alone" {
-  expect_named_line(
+  expect_line(
     "<189>Jan  5 23:59:01 GMT +08:00 sw1 su: hi",
     `<189>1 2027-01-05T23:59:01+08:00 sw1 su - - [inferred@32473 parts="year"] hi`,
   )
-  expect_named_line(
+  expect_line(
     "<189>Jan  5 23:59:01 UTC -5: su: hi",
-    `<189>1 2027-01-05T23:59:01-05:00 192.0.2.7 su - - [inferred@32473 parts="year,sender"] hi`,
+    `<189>1 2027-01-05T23:59:01-05:00 - su - - [inferred@32473 parts="year"] hi`,
   )
-  expect_named_line(
+  expect_line(
     "<189>Jan  5 23:59:01 +0530 IST 2026 sw1 su: hi",
     "<189>1 2026-01-05T23:59:01+05:30 sw1 su - - - hi",
   )
-  expect_named_line(
+  expect_line(
     "<30>Jan  5 23:59:01 -05:00 sshd[1]: hi",
-    `<30>1 2027-01-05T23:59:01-05:00 192.0.2.7 sshd 1 - [inferred@32473 parts="year,sender"] hi`,
+    `<30>1 2027-01-05T23:59:01-05:00 - sshd 1 - [inferred@32473 parts="year"] hi`,
   )
 }
 
 test "a word that's no offset stays in the text" {
   text = each("+8 more", "+24:00 more")
-  expect_named_line(
+  expect_line(
     "<30>Jan  5 23:59:01 {text}",
-    `<30>1 2027-01-05T23:59:01+01:00 192.0.2.7 - - - [inferred@32473 parts="year,offset,sender"] `
-      + text,
+    `<30>1 2027-01-05T23:59:01+01:00 - - - - [inferred@32473 parts="year,offset"] ` + text,
   )
-  expect_named_line(
+  expect_line(
     "<30>Jan  5 23:59:01 UTC: +08:00 more",
-    `<30>1 2027-01-05T23:59:01Z 192.0.2.7 - - - [inferred@32473 parts="year,sender"] +08:00 more`,
+    `<30>1 2027-01-05T23:59:01Z - - - - [inferred@32473 parts="year"] +08:00 more`,
   )
 }
 
@@ -672,84 +648,84 @@ test "a missing year is chosen with the sender's offset" {
   expect_line(
     "<13>Jan  1 00:00:00 GMT -00:00 gate su: hi",
     `<13>1 2027-01-01T00:00:00Z gate su - - [inferred@32473 parts="year"] hi`,
-    midyear,
+    arrival: midyear,
   )
   expect_line(
     "<13>Jan  1 00:00:00 GMT +00:01 gate su: hi",
     `<13>1 2028-01-01T00:00:00+00:01 gate su - - [inferred@32473 parts="year"] hi`,
-    midyear,
+    arrival: midyear,
   )
 }
 
 test "after the time, a word with a colon is a host only if it looks like an address" {
-  expect_named_line(
+  expect_line(
     "<30>Jan  5 23:59:01 sshd:Failed password: root",
-    `<30>1 2027-01-05T23:59:01+01:00 192.0.2.7 - - - [inferred@32473 parts="year,offset,sender"] sshd:Failed password: root`,
+    `<30>1 2027-01-05T23:59:01+01:00 - - - - [inferred@32473 parts="year,offset"] sshd:Failed password: root`,
   )
 
   host = each("fe80::1%eth0", "00:1A:2b:33:44:55")
-  expect_named_line(
+  expect_line(
     "<30>Jan  5 23:59:01 {host} su: hi",
     "<30>1 2027-01-05T23:59:01+01:00 {host} su - - [inferred@32473 parts=\"year,offset\"] hi",
   )
 }
 
 test "JSON and its like keep their beginning" {
-  expect_named_line(
+  expect_line(
     `<13>Jan  5 23:59:01 web1 {"level": "warn", "n": 3}`,
     `<13>1 2027-01-05T23:59:01+01:00 web1 - - - [inferred@32473 parts="year,offset,host"] {"level": "warn", "n": 3}`,
   )
-  expect_named_line(
+  expect_line(
     `<13>Jan  5 23:59:01 {'level': 'warn'}`,
-    `<13>1 2027-01-05T23:59:01+01:00 192.0.2.7 - - - [inferred@32473 parts="year,offset,sender"] {'level': 'warn'}`,
+    `<13>1 2027-01-05T23:59:01+01:00 - - - - [inferred@32473 parts="year,offset"] {'level': 'warn'}`,
   )
-  expect_named_line(
+  expect_line(
     `<13>Jan  5 23:59:01 web1 app: {"level": "warn"}`,
     `<13>1 2027-01-05T23:59:01+01:00 web1 app - - [inferred@32473 parts="year,offset"] {"level": "warn"}`,
   )
 }
 
 test "a host may have an at sign, a slash or parentheses" {
-  expect_named_line(
+  expect_line(
     "<30>Jan  5 23:59:01 src@web1 sshd[1]: hi",
     `<30>1 2027-01-05T23:59:01+01:00 src@web1 sshd 1 - [inferred@32473 parts="year,offset"] hi`,
   )
-  expect_named_line(
+  expect_line(
     "<30>Jan  5 23:59:01 (none) kernel: hi",
     `<30>1 2027-01-05T23:59:01+01:00 (none) kernel - - [inferred@32473 parts="year,offset"] hi`,
   )
-  expect_named_line(
+  expect_line(
     "<189>12: sw1/2: Jan  5 23:59:01 UTC: %SYS-5-RELOAD: now",
     `<189>1 2027-01-05T23:59:01Z sw1/2 %SYS-5-RELOAD - - [inferred@32473 parts="year"][device@32473 counter="12"] now`,
   )
 }
 
 test "a word with a slash may still be text or a program" {
-  expect_named_line(
+  expect_line(
     "<30>Jan  5 23:59:01 /var is full",
-    `<30>1 2027-01-05T23:59:01+01:00 192.0.2.7 - - - [inferred@32473 parts="year,offset,sender"] /var is full`,
+    `<30>1 2027-01-05T23:59:01+01:00 - - - - [inferred@32473 parts="year,offset"] /var is full`,
   )
-  expect_named_line(
+  expect_line(
     "<22>Jan  5 23:59:01 postfix/smtpd: hi",
-    `<22>1 2027-01-05T23:59:01+01:00 192.0.2.7 postfix/smtpd - - [inferred@32473 parts="year,offset,sender"] hi`,
+    `<22>1 2027-01-05T23:59:01+01:00 - postfix/smtpd - - [inferred@32473 parts="year,offset"] hi`,
   )
 }
 
 test "PM and GMT+08:00 are no part of a time" {
-  expect_named_line(
+  expect_line(
     "<30>Jan  5 11:59:01 PM sshd[1]: hi",
     `<30>1 2027-01-05T11:59:01+01:00 PM sshd 1 - [inferred@32473 parts="year,offset"] hi`,
   )
-  expect_named_line(
+  expect_line(
     "<30>Jan  5 23:59:01 GMT+08:00 sw1 su: hi",
-    `<30>1 2027-01-05T23:59:01+01:00 192.0.2.7 - - - [inferred@32473 parts="year,offset,sender"] GMT+08:00 sw1 su: hi`,
+    `<30>1 2027-01-05T23:59:01+01:00 - - - - [inferred@32473 parts="year,offset"] GMT+08:00 sw1 su: hi`,
   )
 }
 
 test "there's no time with a space in place of T, or with an offset that lacks its minutes" {
   text = "{each("", "1 ")}{each("2027-01-05 23:59:01", "2027-01-05T23:59:01+01")} web1 su: hi"
-  expect_named_line(
+  expect_line(
     "<30>{text}",
-    `<30>1 2027-01-06T00:00:00Z 192.0.2.7 - - - [inferred@32473 parts="time,sender"] ` + text,
+    `<30>1 2027-01-06T00:00:00Z - - - - [inferred@32473 parts="time"] ` + text,
   )
 }

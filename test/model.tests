@@ -3,30 +3,7 @@
 import time
 import ../message { Message, Inferred }
 import ../mixlog
-
-// This is 2027-01-06T00:00:00Z.
-const now = 1_799_193_600_000_000
-
-// Returns none if there's no line.
-fn relayed(packet: [u8], limit: Size, arrival: Int = now, offset: Int = 0) -> Text? {
-  var buffer = List.filled(limit, u8(0))
-  written = mixlog.rewrite(packet, arrival, offset, edit buffer) catch e {
-    expect e is :no_room(_) | :empty
-    return none
-  }
-
-  buffer[..written.size].utf8() else panic("the line isn't UTF-8")
-}
-
-fn relayed_from(name: [u8], packet: [u8], limit: Size) -> Text? {
-  var buffer = List.filled(limit, u8(0))
-  written = mixlog.rewrite_from(packet, now, 0, name, edit buffer) catch e {
-    expect e is :no_room(_) | :empty
-    return none
-  }
-
-  buffer[..written.size].utf8() else panic("the line isn't UTF-8")
-}
+import ./helpers { now, line_if_any, expect_name_fills_only_host }
 
 // A character, as it's sent and written in the free text and in a value.
 table Glyph | sent: Str  | in_text: Str | sent_in_value: Str | in_value: Str {
@@ -91,7 +68,7 @@ test "every limit gives the longest allowed line that fits" (elements: Elements,
   packet = packet_of(elements, text)
   lines = allowed_lines(elements, text)
   for limit in header.size..lines[lines.size - 1].size + 2 {
-    expect relayed(packet, limit) == lines.last_where(line => line.size <= limit)
+    expect line_if_any(packet, limit) == lines.last_where(line => line.size <= limit)
   }
 }
 
@@ -115,7 +92,7 @@ test "a message that's within half a year gets its true time back" (
 ) {
   sent = Moment.from_seconds(arrival - delay)
   (_, day, wall) = shown_at(arrival - delay, offset)
-  line = relayed("<14>{day} {wall} h p: hi", 480, arrival * 1_000_000, offset)
+  line = line_if_any("<14>{day} {wall} h p: hi", 480, none, arrival * 1_000_000, offset)
   expect time.parse(line?.split(' ').get(1) else "") == sent
 }
 
@@ -410,8 +387,8 @@ test "no earlier relay's mark is lost, wherever it stands and whatever follows" 
   expect sent.all(name => found.has(name)) and found.all(name => sent.has(name))
 
   shortest = header + if found.is_empty() { "-" } else { marks_element(found) }
-  expect relayed(packet, shortest.size) == shortest
-  expect relayed(packet, shortest.size - 1) is none
+  expect line_if_any(packet, shortest.size) == shortest
+  expect line_if_any(packet, shortest.size - 1) is none
 }
 
 const openings: [Str] = [
@@ -488,10 +465,10 @@ test "a jumble becomes at most one line, which a second relay leaves as it is" (
   parts: List<Part>,
   limit: u8,
 ) {
-  line = relayed(jumble(openings[opening], parts), limit) else return
+  line = line_if_any(jumble(openings[opening], parts), limit, offset: 0) else return
   expect line.char_list().all(char => Int(char) is not 0..=0x1f | 0x7f..=0x9f | 0x2028 | 0x2029)
   expect mixlog.parse(line, now, 0).style is :rfc5424
-  expect relayed(line, limit, 0, 600) == line
+  expect line_if_any(line, limit, arrival: 0, offset: 600) == line
 }
 
 test "leaving out an offset's colon changes nothing, wherever the time stands" (
@@ -602,7 +579,7 @@ test "however network gear spells its header, every part of it is in the line" (
   if structure.is_empty() { structure.push('-') }
 
   host = if gear.host is :nowhere { "-" } else { "core1" }
-  expect relayed("{gear.opening()}{gap}{late_host}%A-1: hi", 480)
+  expect line_if_any("{gear.opening()}{gap}{late_host}%A-1: hi", 480, offset: 0)
     == "<14>1 2026-10-11T22:14:15Z {host} %A-1 - - {structure} hi"
 }
 
@@ -615,10 +592,10 @@ test "just a flagged time has the clock mark, at any limit and through any relay
 ) {
   packet = jumble("{gear.opening()} ", parts)
   for limit in 0..256 {
-    var line = relayed(packet, limit) else continue
+    var line = line_if_any(packet, limit, offset: 0) else continue
     expect mixlog.parse(line, now, 0).inferred.clock == (gear.flag is not :unflagged)
     for cut in cuts {
-      line = relayed(line, line.size - cut % line.size) else break
+      line = line_if_any(line, line.size - cut % line.size) else break
       expect mixlog.parse(line, now, 0).inferred.clock == (gear.flag is not :unflagged)
     }
   }
@@ -633,13 +610,13 @@ test "just a missing host gets the name and its mark, at any limit and through a
   separator = if gear.host is :before_colon { ": " } else { "" }
   packet = "{gear.opening()} {late_host}{separator}%A-1: {plain(text)}"
   expected = if gear.host is :nowhere { ("fw1", true) } else { ("core1", false) }
-  expect relayed_from("fw1", packet, 255) is not none
+  expect line_if_any(packet, 255, "fw1", offset: 0) is not none
 
   for limit in 0..256 {
-    var line = relayed_from("fw1", packet, limit) else continue
+    var line = line_if_any(packet, limit, "fw1", offset: 0) else continue
     expect host_and_mark(line) == expected
     for cut in cuts {
-      line = relayed_from("relay1", line, line.size - cut % line.size) else break
+      line = line_if_any(line, line.size - cut % line.size, "relay1") else break
       expect host_and_mark(line) == expected
     }
   }
@@ -657,18 +634,5 @@ test "no name splits a jumble's line, or changes more in it than a missing host 
   parts: List<Part>,
   name_parts: NameParts,
 ) {
-  (packet, name) = (jumble(openings[opening], parts), jumble("", name_parts))
-  limit = 6 * packet.size + 480
-  unnamed = relayed(packet, limit) else return
-  line = relayed_from(name, packet, limit) else panic("the name cost the message its line")
-
-  var expected = mixlog.parse(unnamed, now, 0)
-  is_usable = name is not [] | ['-'] and name.all(byte => 33 <= byte <= 126)
-  if is_usable and expected.host == "" and mixlog.parse(packet, now, 0).style is not :rfc5424 {
-    expected.host = name.utf8() else panic("the name isn't UTF-8")
-    expected.inferred.sender = true
-  }
-
-  expect mixlog.parse(line, now, 0) == expected
-  expect relayed_from("relay1", line, line.size) == line
+  expect_name_fills_only_host(jumble(openings[opening], parts), jumble("", name_parts), now, 0)
 }
