@@ -4,23 +4,12 @@ import time
 import ../message { Message, Inferred }
 import ../mixlog
 import ./helpers { now, line_if_any, expect_name_fills_only_host }
-
-// A character, as it's sent and written in the free text and in a value.
-table Glyph | sent: Str  | in_text: Str | sent_in_value: Str | in_value: Str {
-  letter    | "x"        | "x"          | "x"                | "x"
-  space     | " "        | " "          | " "                | " "
-  quote     | `"`        | `"`          | `\"`               | `\"`
-  backslash | `\`        | `\`          | `\\`               | `\\`
-  bracket   | "]"        | "]"          | "]"                | `\]`
-  wide      | "€"        | "€"          | "€"                | "€"
-  tab       | "\t"       | "#011"       | "\t"               | "#011"
-  separator | "\u{2028}" | "#u2028"     | "\u{2028}"         | "#u2028"
+import ./drawn {
+  Glyph, Glyphs, Fields, plain, Name, name_of, Spaces, Gear, digits_of, openings, OpeningIndex,
+  Part, jumble, Cuts,
 }
 
-type Value = List<Glyph> where it.size <= 3
-type Fields = List<Value> where it.size <= 3
 type Elements = List<Fields> where it.size <= 3
-type Glyphs = List<Glyph> where it.size <= 8
 
 const header = "<14>1 - h p - - "
 
@@ -61,8 +50,6 @@ fn packet_of(elements: Elements, text: Glyphs) -> Text {
   if elements.is_empty() { packet.add("-") }
   "{packet} {plain(text)}"
 }
-
-fn plain(glyphs: [Glyph]) -> Text { glyphs.map(glyph => glyph.sent).join("") }
 
 test "every limit gives the longest allowed line that fits" (elements: Elements, text: Glyphs) {
   packet = packet_of(elements, text)
@@ -119,7 +106,6 @@ const zones: [(Str, Int?)] = [
 ]
 
 type YearPlace = nowhere | first | before_time | before_zone | after_zone
-type Spaces = Int where 1 <= it <= 3
 
 data Spelling { year: YearPlace, spaces: Spaces, has_colon: Bool, has_host: Bool }
 
@@ -218,16 +204,6 @@ test "an offset in digits is the event's, whatever zone and year stand around it
       }
     }
   }
-}
-
-const name_pieces: [Str] = ["a", "Z", "7", ".", "-", "_"]
-
-type PieceIndex = Int where 0 <= it < name_pieces.size
-type Name = List<PieceIndex> where it.size <= 4
-
-// A name begins with a letter, so that it's never a lone dash. With no pieces, there's no name.
-fn name_of(pieces: Name) -> Text {
-  if pieces.is_empty() { "" } else { "n" + pieces.map(index => name_pieces[index]).join("") }
 }
 
 // The proofs would let a reader give up, and keep everything as text. These two tests don't.
@@ -391,75 +367,6 @@ test "no earlier relay's mark is lost, wherever it stands and whatever follows" 
   expect line_if_any(packet, shortest.size - 1) is none
 }
 
-const openings: [Str] = [
-  "",
-  "<14>",
-  "<14>1 ",
-  "<14>1 - ",
-  "<14>1 2003-10-11T22:14:15.5+02:00 h p 1 m ",
-  "<14>1 2003-10-11T22:14:15 ",
-  "<14>2003-10-11T22:14:15",
-  `<14>1 - - - - - [a k="`,
-  "<14>Feb 29 22:14:15 ",
-  "Oct 11 2003 22:14:15 h ",
-  "<14>7: ",
-  "<14>7: h: 8: *2003 Oct 11 22:14:15",
-]
-
-const fragments: [Str] = [
-  " ",
-  "-",
-  "a",
-  ":",
-  "[",
-  "]",
-  "=",
-  `"`,
-  `\`,
-  `[a k="v"]`,
-  `"] `,
-  "su[1]: ",
-  "%A-1: ",
-  ": ",
-  "*",
-  ".",
-  "/",
-  "\{",
-  "Oct 11 22:14:15",
-  "\n",
-  "\r",
-  "\0",
-  "#",
-  "#012",
-  "#u",
-  "20",
-  "2024",
-  "PST",
-  "CST",
-  "+0530",
-  "-5",
-  "é",
-  "\u{85}",
-  "\u{2029}",
-  "\u{feff}",
-]
-
-type OpeningIndex = Int where 0 <= it < openings.size
-type FragmentIndex = Int where 0 <= it < fragments.size
-type Part = fragment(FragmentIndex) | byte(u8)
-
-fn jumble(opening: Str, parts: [Part]) -> List<u8> {
-  var packet = copy opening.bytes
-  for part in parts {
-    match part {
-      :fragment(index) => packet.extend(fragments[index])
-      :byte(byte) => packet.push(byte)
-    }
-  }
-
-  packet
-}
-
 test "a jumble becomes at most one line, which a second relay leaves as it is" (
   opening: OpeningIndex,
   parts: List<Part>,
@@ -512,51 +419,6 @@ test "leaving out a zone that's the collector's changes nothing but the mark" (
   }
 }
 
-type Digit = Int where 0 <= it <= 9
-type Number = List<Digit> where it.size <= 10
-type HostPlace = nowhere | before_time | after_time | before_colon
-
-table Flag  | sent: Str {
-  unflagged | ""
-  star      | "*"
-  dot       | "."
-}
-
-// Each is 22:14:15 in UTC on 11 October 2026, if the collector's offset is 0.
-table TimeForm | sent: Str              | marks: Str {
-  plain        | "Oct 11 22:14:15"      | "year,offset"
-  zoned        | "Oct 11 22:14:15 UTC"  | "year"
-  year_first   | "2026 Oct 11 22:14:15" | "offset"
-  rfc3339      | "2026-10-11T22:14:15Z" | ""
-  zoneless     | "2026-10-11T22:14:15"  | "offset"
-}
-
-data Gear {
-  counter: Number,
-  host: HostPlace,
-  sequence: Number,
-  flag: Flag,
-  form: TimeForm,
-  has_colon: Bool,
-  spaces: Spaces,
-}
-
-fn digits_of(number: Number) -> Text { number.map(digit => "{digit}").join("") }
-
-// Returns the message up to the end of its time.
-fn Gear.opening(self) -> Text {
-  var words = List<Text>()
-  if not @counter.is_empty() { words.push("{digits_of(@counter)}:") }
-  if @host is :before_time { words.push("core1:") }
-  if not @sequence.is_empty() {
-    if words.is_empty() { words.push(":") }
-    words.push("{digits_of(@sequence)}:")
-  }
-
-  words.push("{@flag.sent}{@form.sent}{if @has_colon { ":" } else { "" }}")
-  "<14>" + words.join(" ".repeat(@spaces))
-}
-
 test "however network gear spells its header, every part of it is in the line" (gear: Gear) {
   gap = " ".repeat(gear.spaces)
   late_host: Text = match gear.host {
@@ -582,8 +444,6 @@ test "however network gear spells its header, every part of it is in the line" (
   expect line_if_any("{gear.opening()}{gap}{late_host}%A-1: hi", 480, offset: 0)
     == "<14>1 2026-10-11T22:14:15Z {host} %A-1 - - {structure} hi"
 }
-
-type Cuts = List<u8> where it.size <= 3
 
 test "just a flagged time has the clock mark, at any limit and through any relays" (
   gear: Gear,
