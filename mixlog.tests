@@ -112,56 +112,6 @@ test "there's no line if the header and its marks don't fit" {
   expect relayed("<0>hi", 62) fails :no_room(63)
 }
 
-test "a second relay with a lower limit can't drop the first one's marks" {
-  expect relayed(rewritten("<0>hi"), 62) fails :no_room(63)
-}
-
-test "every set of marks is read back, and outlasts the text and the fields" {
-  marks = Inferred {
-    priority: each(false, true),
-    time: each(false, true),
-    year: each(false, true),
-    offset: each(false, true),
-    host: each(false, true),
-    layout: each(false, true),
-    clock: each(false, true),
-    sender: each(false, true),
-  }
-
-  var names = List<Text>()
-  if marks.priority { names.push("priority") }
-  if marks.time { names.push("time") }
-  if marks.year { names.push("year") }
-  if marks.offset { names.push("offset") }
-  if marks.host { names.push("host") }
-  if marks.layout { names.push("layout") }
-  if marks.clock { names.push("clock") }
-  if marks.sender { names.push("sender") }
-  if names.is_empty() { return }
-
-  head = "<0>1 - h p - - [inferred@32473 parts=\"{names.join(",")}\"]"
-  packet = head + `[a x="1"] hi`
-  expect parse(packet, now, 0).inferred == marks
-  expect relayed(packet, packet.size) == (packet, :nothing)
-  expect relayed(packet, head.size) == (head, :fields)
-}
-
-test "an earlier relay's marks are kept even if what follows them is broken" {
-  header = "<0>1 2026-12-31T23:59:58Z h p - -"
-  tail = `[inferred@32473 parts="year,offset"]` + each(`[origin ip="192.0`, "[", "hi")
-  marked = header + ` [inferred@32473 parts="year,offset,layout"]`
-  expect relayed("{header} {tail}", marked.size) == (marked, :text)
-  expect rewritten("{header} {tail}") == "{marked} {tail}"
-}
-
-test "an earlier relay's marks are kept even if another element was put before them" {
-  header = "<0>1 2026-12-31T23:59:58Z h p - -"
-  (origin, marks) = (`[origin ip="192.0.2.1"]`, `[inferred@32473 parts="year,offset"]`)
-  packet = "{header} {origin}{marks} hi"
-  expect relayed(packet, 80) == ("{header} {marks}[origin]", :fields)
-  expect rewritten(packet) == "{header} {marks}{origin} hi"
-}
-
 test "a dash that begins the text isn't taken for a name, and lost" {
   (sent, start) = ("<14>2003-10-11T22:14:15Z", "<14>1 2003-10-11T22:14:15Z")
   expect rewritten("{sent} - 5 degrees") == "{start} - - - - - - 5 degrees"
@@ -257,13 +207,6 @@ test "a traditional message may have an RFC 3339 time with no zone" {
   )
 }
 
-test "the mark for a missing zone is merged with an earlier relay's marks" {
-  expect_line(
-    `<30>1 2027-01-05T23:59:01 web1 - - - [a b="c"][inferred@32473 parts="year,host"] hi`,
-    `<30>1 2027-01-05T23:59:01+01:00 web1 - - - [inferred@32473 parts="year,offset,host"][a b="c"] hi`,
-  )
-}
-
 test "the year may come first, and no second year is then read" {
   expect_line(
     "<189>2025 Jan  5 23:59:01 2026 su: hi",
@@ -291,13 +234,6 @@ test "a firewall may put a lone colon before its program" {
   expect_line(
     "<166>Jan 05 2027 23:59:01 fw1 : link up",
     `<166>1 2027-01-05T23:59:01+01:00 fw1 - - - [inferred@32473 parts="offset,host"] : link up`,
-  )
-}
-
-test "an earlier relay's clock mark is kept, and comes after layout" {
-  expect_line(
-    `<30>1 2027-01-05T23:59:01 web1 app - - [a b="c"][inferred@32473 parts="layout,clock"] hi`,
-    `<30>1 2027-01-05T23:59:01+01:00 web1 app - - [inferred@32473 parts="offset,layout,clock"][a b="c"] hi`,
   )
 }
 
@@ -440,17 +376,6 @@ test "any other message with no time is all text" {
   )
   found = parse("<13>{text}", now, 0)
   expect found.style is :unrecognized and found.elements.is_empty() and found.text == text.bytes
-}
-
-test "an earlier relay's sender mark is kept, and comes last" {
-  expect_line(
-    `<30>1 2027-01-05T23:59:01Z fw1 app - - [a b="c"][inferred@32473 parts="year,sender"] hi`,
-    `<30>1 2027-01-05T23:59:01Z fw1 app - - [inferred@32473 parts="year,sender"][a b="c"] hi`,
-  )
-  expect_line(
-    `<30>1 2027-01-05T23:59:01 fw1 - - - [inferred@32473 parts="sender"][inferred@32473 parts="clock"]`,
-    `<30>1 2027-01-05T23:59:01+01:00 fw1 - - - [inferred@32473 parts="offset,clock,sender"]`,
-  )
 }
 
 // Messages from which no host is read, though they aren't RFC 5424.

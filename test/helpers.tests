@@ -1,7 +1,7 @@
-// Calls the library as a collector does, for the other tests.
+// What the tests share: calls to the library as a collector makes them, and the marks' names.
 
 import ../line { Loss }
-import ../message { Message }
+import ../message { Message, Inferred }
 import ../mixlog
 
 // This is 2027-01-06T00:00:00Z.
@@ -92,3 +92,21 @@ pub fn expect_name_fills_only_host(packet: [u8], name: [u8], arrival: Int, offse
   expect mixlog.parse(line, now, 0) == in_line
   expect relayed(line, line.size, "relay1") == (line, :nothing)
 }
+
+// The tests spell the marks for themselves, so that a slip in the code's names would show.
+pub fn names_of(marks: Inferred) -> List<Str> {
+  all: List<(Str, Bool)> = [
+    ("priority", marks.priority),
+    ("time", marks.time),
+    ("year", marks.year),
+    ("offset", marks.offset),
+    ("host", marks.host),
+    ("layout", marks.layout),
+    ("clock", marks.clock),
+    ("sender", marks.sender),
+  ]
+
+  all.filter_map(((name, is_set)) => if is_set { name } else { none })
+}
+
+pub fn marks_element(names: [Str]) -> Text { "[inferred@32473 parts=\"{names.join(",")}\"]" }

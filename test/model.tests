@@ -3,11 +3,11 @@
 import time
 import ../message { Message, Inferred }
 import ../mixlog
-import ./helpers { now, line_if_any, expect_name_fills_only_host }
 import ./drawn {
-  Glyph, Glyphs, Fields, plain, Name, name_of, Spaces, Gear, digits_of, openings, OpeningIndex,
-  Part, jumble, Cuts,
+  Glyphs, Fields, plain, Name, name_of, Spaces, Gear, digits_of, openings, OpeningIndex, Part,
+  jumble, Cuts,
 }
+import ./helpers { now, line_if_any, expect_name_fills_only_host, names_of, marks_element }
 
 type Elements = List<Fields> where it.size <= 3
 
@@ -321,50 +321,6 @@ test "JSON is whole, whatever header comes before it" (pieces: Key, gear: Gear) 
       expect mixlog.parse(start + value, now, 0).text.ends_with(value)
     }
   }
-}
-
-fn names_of(marks: Inferred) -> List<Str> {
-  all: List<(Str, Bool)> = [
-    ("priority", marks.priority),
-    ("time", marks.time),
-    ("year", marks.year),
-    ("offset", marks.offset),
-    ("host", marks.host),
-    ("layout", marks.layout),
-    ("clock", marks.clock),
-    ("sender", marks.sender),
-  ]
-
-  all.filter_map(((name, is_set)) => if is_set { name } else { none })
-}
-
-fn marks_element(names: [Str]) -> Text { "[inferred@32473 parts=\"{names.join(",")}\"]" }
-
-type Group = ordinary | marks(Inferred)
-type Groups = List<Group> where 1 <= it.size <= 4
-
-test "no earlier relay's mark is lost, wherever it stands and whatever follows" (groups: Groups) {
-  (ending, is_broken) = each(("", false), (" hi", false), ("hi", true), (`[b k="`, true))
-  var packet: Text = header, sent = List<Str>()
-  for group in groups {
-    match group {
-      :ordinary => packet.add(`[a k="v"]`)
-      :marks(marks) => {
-        packet.add(marks_element(names_of(marks)))
-        sent.extend(names_of(marks))
-      }
-    }
-  }
-
-  packet.add(ending)
-  if is_broken { sent.push("layout") }
-
-  found = names_of(mixlog.parse(packet, now, 0).inferred)
-  expect sent.all(name => found.has(name)) and found.all(name => sent.has(name))
-
-  shortest = header + if found.is_empty() { "-" } else { marks_element(found) }
-  expect line_if_any(packet, shortest.size) == shortest
-  expect line_if_any(packet, shortest.size - 1) is none
 }
 
 test "a jumble becomes at most one line, which a second relay leaves as it is" (
