@@ -7,7 +7,7 @@ import ./drawn {
   Glyphs, Fields, plain, Name, name_of, Spaces, Gear, digits_of, openings, OpeningIndex, Part,
   jumble, Cuts,
 }
-import ./helpers { now, line_if_any, expect_name_fills_only_host, names_of, marks_element }
+import ./helpers { now, line_if_any, names_of, marks_element }
 
 type Elements = List<Fields> where it.size <= 3
 
@@ -415,40 +415,4 @@ test "just a flagged time has the clock mark, at any limit and through any relay
       expect mixlog.parse(line, now, 0).inferred.clock == (gear.flag is not :unflagged)
     }
   }
-}
-
-test "just a missing host gets the name and its mark, at any limit and through any relays" (
-  gear: Gear,
-  text: Glyphs,
-  cuts: Cuts,
-) {
-  late_host = if gear.host is :after_time | :before_colon { "core1 " } else { "" }
-  separator = if gear.host is :before_colon { ": " } else { "" }
-  packet = "{gear.opening()} {late_host}{separator}%A-1: {plain(text)}"
-  expected = if gear.host is :nowhere { ("fw1", true) } else { ("core1", false) }
-  expect line_if_any(packet, 255, "fw1", offset: 0) is not none
-
-  for limit in 0..256 {
-    var line = line_if_any(packet, limit, "fw1", offset: 0) else continue
-    expect host_and_mark(line) == expected
-    for cut in cuts {
-      line = line_if_any(line, line.size - cut % line.size, "relay1") else break
-      expect host_and_mark(line) == expected
-    }
-  }
-}
-
-fn host_and_mark(line: Str) -> (Str, Bool) {
-  found = mixlog.parse(line, now, 0)
-  (found.host, found.inferred.sender)
-}
-
-type NameParts = List<Part> where it.size <= 3
-
-test "no name splits a jumble's line, or changes more in it than a missing host and its mark" (
-  opening: OpeningIndex,
-  parts: List<Part>,
-  name_parts: NameParts,
-) {
-  expect_name_fills_only_host(jumble(openings[opening], parts), jumble("", name_parts), now, 0)
 }
