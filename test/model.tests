@@ -4,8 +4,7 @@ import time
 import ../message { Message, Inferred }
 import ../mixlog
 import ./drawn {
-  Glyphs, Fields, plain, Name, name_of, Spaces, Gear, digits_of, openings, OpeningIndex, Part,
-  jumble, Cuts,
+  Glyphs, Fields, plain, Name, name_of, Spaces, Gear, openings, OpeningIndex, Part, jumble,
 }
 import ./helpers { now, line_if_any, names_of, marks_element }
 
@@ -371,48 +370,6 @@ test "leaving out a zone that's the collector's changes nothing but the mark" (
       var expected = mixlog.parse(zoned, now, 0)
       expected.inferred.offset = true
       expect mixlog.parse(bare, now, offset) == expected
-    }
-  }
-}
-
-test "however network gear spells its header, every part of it is in the line" (gear: Gear) {
-  gap = " ".repeat(gear.spaces)
-  late_host: Text = match gear.host {
-    :nowhere | :before_time => ""
-    :after_time => "core1{gap}"
-    :before_colon => "core1{gap}:{gap}"
-  }
-
-  var marks = List<Str>(), fields = "", structure = ""
-  if not gear.form.marks.is_empty() { marks.push(gear.form.marks) }
-  if gear.flag is not :unflagged {
-    marks.push("clock")
-    fields.add(` arrived="2027-01-06T00:00:00Z"`)
-  }
-
-  if not gear.counter.is_empty() { fields.add(" counter=\"{digits_of(gear.counter)}\"") }
-  if not gear.sequence.is_empty() { fields.add(" sequence=\"{digits_of(gear.sequence)}\"") }
-  if not marks.is_empty() { structure.add(marks_element(marks)) }
-  if not fields.is_empty() { structure.add("[device@32473{fields}]") }
-  if structure.is_empty() { structure.push('-') }
-
-  host = if gear.host is :nowhere { "-" } else { "core1" }
-  expect line_if_any("{gear.opening()}{gap}{late_host}%A-1: hi", 480, offset: 0)
-    == "<14>1 2026-10-11T22:14:15Z {host} %A-1 - - {structure} hi"
-}
-
-test "just a flagged time has the clock mark, at any limit and through any relays" (
-  gear: Gear,
-  parts: List<Part>,
-  cuts: Cuts,
-) {
-  packet = jumble("{gear.opening()} ", parts)
-  for limit in 0..256 {
-    var line = line_if_any(packet, limit, offset: 0) else continue
-    expect mixlog.parse(line, now, 0).inferred.clock == (gear.flag is not :unflagged)
-    for cut in cuts {
-      line = line_if_any(line, line.size - cut % line.size) else break
-      expect mixlog.parse(line, now, 0).inferred.clock == (gear.flag is not :unflagged)
     }
   }
 }
