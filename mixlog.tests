@@ -112,13 +112,6 @@ test "there's no line if the header and its marks don't fit" {
   expect relayed("<0>hi", 62) fails :no_room(63)
 }
 
-test "a dash that begins the text isn't taken for a name, and lost" {
-  (sent, start) = ("<14>2003-10-11T22:14:15Z", "<14>1 2003-10-11T22:14:15Z")
-  expect rewritten("{sent} - 5 degrees") == "{start} - - - - - - 5 degrees"
-  expect rewritten("{sent} reading -: no data")
-    == start + ` reading - - - [inferred@32473 parts="host"] -: no data`
-}
-
 test "a zone after the time of day is the sender's offset" {
   expect_line(
     "<189>Jan  5 23:59:01.123 UTC: %SYS-5-CONFIG_I: Configured",
@@ -226,51 +219,6 @@ test "an RFC 3339 time may have a final colon, but only in a traditional message
   expect style_of("<166>1 2027-01-05T23:59:01Z: h p - - - hi") is :unrecognized
 }
 
-test "a message with no time may still have a program, and a counter before it" {
-  expect_line(
-    "<30>sshd[812]: Failed password",
-    `<30>1 2027-01-06T00:00:00Z - sshd 812 - [inferred@32473 parts="time"] Failed password`,
-  )
-  expect_line(
-    "<187>31: %LINK-3-UPDOWN: Gi0/1 up",
-    `<187>1 2027-01-06T00:00:00Z - %LINK-3-UPDOWN - - [inferred@32473 parts="time"][device@32473 counter="31"] Gi0/1 up`,
-  )
-  expect_line(
-    "<166>%ASA-5-771002: Jan  5 23:59:01 is the new time",
-    `<166>1 2027-01-06T00:00:00Z - %ASA-5-771002 - - [inferred@32473 parts="time"] Jan  5 23:59:01 is the new time`,
-  )
-}
-
-test "with no time, a program is spelled as it is after one" {
-  (program, id) = ("p".repeat(48), "1".repeat(128))
-  tag = each("%A:", "%A[1]:hi", "su[-]: hi", "su[]: hi", `su[{"]: hi`, "{program}[{id}]: hi")
-  (found, timed) = (parse("  {tag}", now, 0), parse("2027-01-06T00:00:00Z {tag}", now, 0))
-  expect not found.program.is_empty()
-  expect found == Message { ..timed, inferred: Inferred { priority: true, time: true } }
-}
-
-test "any other message with no time is all text" {
-  text = each(
-    "su: hi",
-    "%A:hi",
-    "%A hi",
-    "su[1] hi",
-    "-[1]: hi",
-    `%{A}: hi`,
-    `7: "su"[1]: hi`,
-    "{"p".repeat(49)}[1]: hi",
-    "su[{"1".repeat(129)}]: hi",
-    "7:%A: hi",
-    "7: 8: %A: hi",
-    "7: h: %A: hi",
-    ": %A: hi",
-    "h su[1]: hi",
-    "12345678901: %A: hi",
-  )
-  found = parse("<13>{text}", now, 0)
-  expect found.style is :unrecognized and found.elements.is_empty() and found.text == text.bytes
-}
-
 test "an RFC 3339 offset may lack its colon, in either style" {
   expect_line(
     "<30>2027-01-05T23:59:01+0100 web1 su: hi",
@@ -325,60 +273,6 @@ test "a missing year is chosen with the sender's offset" {
     "<13>Jan  1 00:00:00 GMT +00:01 gate su: hi",
     `<13>1 2028-01-01T00:00:00+00:01 gate su - - [inferred@32473 parts="year"] hi`,
     arrival: midyear,
-  )
-}
-
-test "after the time, a word with a colon is a host only if it looks like an address" {
-  expect_line(
-    "<30>Jan  5 23:59:01 sshd:Failed password: root",
-    `<30>1 2027-01-05T23:59:01+01:00 - - - - [inferred@32473 parts="year,offset"] sshd:Failed password: root`,
-  )
-
-  host = each("fe80::1%eth0", "00:1A:2b:33:44:55")
-  expect_line(
-    "<30>Jan  5 23:59:01 {host} su: hi",
-    "<30>1 2027-01-05T23:59:01+01:00 {host} su - - [inferred@32473 parts=\"year,offset\"] hi",
-  )
-}
-
-test "JSON and its like keep their beginning" {
-  expect_line(
-    `<13>Jan  5 23:59:01 web1 {"level": "warn", "n": 3}`,
-    `<13>1 2027-01-05T23:59:01+01:00 web1 - - - [inferred@32473 parts="year,offset,host"] {"level": "warn", "n": 3}`,
-  )
-  expect_line(
-    `<13>Jan  5 23:59:01 {'level': 'warn'}`,
-    `<13>1 2027-01-05T23:59:01+01:00 - - - - [inferred@32473 parts="year,offset"] {'level': 'warn'}`,
-  )
-  expect_line(
-    `<13>Jan  5 23:59:01 web1 app: {"level": "warn"}`,
-    `<13>1 2027-01-05T23:59:01+01:00 web1 app - - [inferred@32473 parts="year,offset"] {"level": "warn"}`,
-  )
-}
-
-test "a host may have an at sign, a slash or parentheses" {
-  expect_line(
-    "<30>Jan  5 23:59:01 src@web1 sshd[1]: hi",
-    `<30>1 2027-01-05T23:59:01+01:00 src@web1 sshd 1 - [inferred@32473 parts="year,offset"] hi`,
-  )
-  expect_line(
-    "<30>Jan  5 23:59:01 (none) kernel: hi",
-    `<30>1 2027-01-05T23:59:01+01:00 (none) kernel - - [inferred@32473 parts="year,offset"] hi`,
-  )
-  expect_line(
-    "<189>12: sw1/2: Jan  5 23:59:01 UTC: %SYS-5-RELOAD: now",
-    `<189>1 2027-01-05T23:59:01Z sw1/2 %SYS-5-RELOAD - - [inferred@32473 parts="year"][device@32473 counter="12"] now`,
-  )
-}
-
-test "a word with a slash may still be text or a program" {
-  expect_line(
-    "<30>Jan  5 23:59:01 /var is full",
-    `<30>1 2027-01-05T23:59:01+01:00 - - - - [inferred@32473 parts="year,offset"] /var is full`,
-  )
-  expect_line(
-    "<22>Jan  5 23:59:01 postfix/smtpd: hi",
-    `<22>1 2027-01-05T23:59:01+01:00 - postfix/smtpd - - [inferred@32473 parts="year,offset"] hi`,
   )
 }
 

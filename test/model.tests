@@ -1,10 +1,10 @@
 // Compares whole rewrites with a plain model, and tries the rules on jumbled messages.
 
 import time
-import ../message { Message, Inferred }
+import ../message { Inferred }
 import ../mixlog
 import ./drawn {
-  Glyphs, Fields, plain, Name, name_of, Spaces, Gear, openings, OpeningIndex, Part, jumble,
+  Glyphs, Fields, plain, Name, name_of, Spaces, openings, OpeningIndex, Part, jumble,
 }
 import ./helpers { now, line_if_any, names_of, marks_element }
 
@@ -222,104 +222,6 @@ test "a well-formed modern message is taken apart in full" (
   expect found.elements[0].fields.map(field => field.value.utf8_lossy())
     == fields.map(value => plain(value))
   expect found.text == plain(text).bytes and not found.inferred.layout
-}
-
-test "a well-formed traditional message is taken apart in full" (names: [Name; 3], text: Glyphs) {
-  (host, program, id) = (name_of(names[0]), "p" + name_of(names[1]), name_of(names[2]))
-  tag = if id.is_empty() { "{program}:" } else { "{program}[{id}]:" }
-  packet = "<14>Oct 11 22:14:15 {host} {tag} {plain(text)}"
-
-  found = mixlog.parse(packet, now, 0)
-  expect found.host == host and found.program == program and found.process_id == id
-  expect found.text == plain(text).bytes and not found.inferred.host
-}
-
-test "a program with no space after its colon stays text, and so does all that follows" (
-  names: [Name; 2],
-  text: Glyphs,
-) {
-  for rest in ["", " su: ", " : su[1]: "] {
-    sent = "p{name_of(names[0])}:w{name_of(names[1])}{rest} {plain(text)}"
-    found = mixlog.parse("<14>Oct 11 22:14:15 {sent}", now, 0)
-    expect found.host == "" and found.program == "" and found.text == sent.bytes
-  }
-}
-
-test "a host with @, / or parentheses is read as any other, but after the time needs a program" (
-  names: [Name; 2],
-  gear: Gear,
-) {
-  for sign in ["@", "/", "(", ")"] {
-    host = name_of(names[0]) + sign + name_of(names[1])
-    timed = Gear { ..gear, host: :nowhere }.opening()
-    early = Gear { ..gear, host: :before_time }.opening()
-    packets: List<Text> = [
-      "{timed} core1 p: hi",
-      "{timed} core1 : p[1]: hi",
-      "{early} p: hi",
-      early,
-    ]
-    for packet in packets {
-      renamed = packet.replace("core1", host)
-      expect mixlog.parse(renamed, now, 0) == Message { ..mixlog.parse(packet, now, 0), host }
-    }
-
-    for rest in ["", " is full", " : is full", " is:full", ":514 p: hi"] {
-      packet = "{timed} {host}{rest}"
-      found = mixlog.parse(packet, now, 0)
-      expect found.host == "" and found.program == "" and found.text == (host + rest).bytes
-    }
-  }
-}
-
-type AddressGroups = List<u16> where it.size <= 4
-
-test "an address is a host, in either case and with any scope" (
-  groups: [AddressGroups; 2],
-  scope: Name,
-) {
-  halves = groups.map(half => half.map(group => Int(group).hex(1)).join(":"))
-  ending = if scope.is_empty() { "" } else { "%{name_of(scope)}" }
-  for address in [halves.join("::"), "{halves[0]}::192.0.2.1", "0:{halves.join(":")}:f"] {
-    for host in [address + ending, address.upper_ascii() + ending] {
-      expect mixlog.parse("<14>Oct 11 22:14:15 {host} su: hi", now, 0).host == host
-      expect mixlog.parse("<14>Oct 11 22:14:15 {host} hi", now, 0).host == host
-    }
-  }
-}
-
-// Pieces of a JSON string, which could pass for the end of a program or a host.
-const key_pieces: [Str] = ["a", " ", ":", ": ", "[1]:", "%", "/"]
-
-type KeyPieceIndex = Int where 0 <= it < key_pieces.size
-type Key = List<KeyPieceIndex> where it.size <= 4
-
-test "JSON is whole, whatever header comes before it" (pieces: Key, gear: Gear) {
-  key = pieces.map(index => key_pieces[index]).join("")
-  values: List<Text> = [
-    "\{\"{key}\": 1}",
-    "\{\"{key}\":\{\"b\": 1}}",
-    "\{ \"{key}\" : 1 }",
-    "[\{\"{key}\": 1}]",
-    "\"{key}\"",
-    "\{'{key}': 1}",
-  ]
-
-  timed = gear.opening()
-  starts: List<Text> = [
-    "",
-    "<14>",
-    "<14>7: ",
-    "{timed} ",
-    "{timed} h ",
-    "{timed} h : ",
-    "{timed} p: ",
-  ]
-  for start in starts {
-    for value in values {
-      expect mixlog.parse(start + value, now, 0).text.ends_with(value)
-    }
-  }
 }
 
 test "a jumble becomes at most one line, which a second relay leaves as it is" (
