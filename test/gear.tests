@@ -113,6 +113,13 @@ test "the device's fields go after the text and last first, but the clock mark s
   expect relayed(packet, 99) fails :no_room(100)
 }
 
+test "the rules for network gear, offsets, hosts and JSON meet in one message" {
+  expect_line(
+    `<187>9: *Jan  5 23:59:01 UTC +8 2026: src@web1 : %A-1: {"a": 1}`,
+    `<187>1 2026-01-05T23:59:01+08:00 src@web1 %A-1 - - [inferred@32473 parts="clock"][device@32473 arrived="2027-01-06T00:00:00Z" counter="9"] {"a": 1}`,
+  )
+}
+
 test "however network gear spells its header, every part of it is in the line" (gear: Gear) {
   gap = " ".repeat(gear.spaces)
   late_host: Text = match gear.host {

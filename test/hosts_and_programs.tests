@@ -89,6 +89,13 @@ test "a word with a slash may still be text or a program" {
   )
 }
 
+test "text that looks like a host and a program is taken as those" {
+  expect_line(
+    "<13>Jan  5 23:59:01 /usr/bin/backup error: disk full",
+    `<13>1 2027-01-05T23:59:01+01:00 /usr/bin/backup error - - [inferred@32473 parts="year,offset"] disk full`,
+  )
+}
+
 test "a host with @, / or parentheses is read as any other, but after the time needs a program" (
   names: [Name; 2],
   gear: Gear,

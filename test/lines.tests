@@ -3,7 +3,7 @@
 import ../line { Loss }
 import ../mixlog
 import ./drawn { openings, OpeningIndex, Part, jumble }
-import ./helpers { now, relayed, line_if_any }
+import ./helpers { now, address, relayed, line_if_any, expect_line }
 
 fn rewritten(packet: Str) -> Text { relayed(packet, 1024).0 }
 
@@ -33,10 +33,26 @@ test within {
   16 => (`<0>1 - h p - - -`, :fields)
 }
 
+test "a character is a code point, so a cut may take the accent off a letter" {
+  packet = "<1>1 - h a - - - cafe\u{301}"
+  expect relayed(packet, 23, address) == (packet, :nothing)
+  expect relayed(packet, 22, address) == ("<1>1 - h a - - - cafe", :text)
+}
+
 test "a byte order mark goes with the last of the text" {
   packet = "<0>1 - - - - - - \u{feff}ab"
   expect relayed(packet, 21) == ("<0>1 - - - - - - \u{feff}a", :text)
   expect relayed(packet, each(16..=20)) == ("<0>1 - - - - - -", :text)
+}
+
+test "a traditional message keeps its byte order mark only if text follows it" {
+  start = "<13>Jan  5 23:59:01 web1 su: \u{feff}"
+  head = `<13>1 2027-01-05T23:59:01+01:00 web1 su - - [inferred@32473 parts="year,offset"]`
+  expect_line("{start}hi", "{head} \u{feff}hi")
+
+  found = mixlog.parse_from("{start}hi", now, 60, address)
+  expect found.has_bom and found.text == "hi".bytes
+  expect relayed(start, name: address) == (head, :nothing) and head.size == 80
 }
 
 test "there's no line if the header and its marks don't fit" {

@@ -3,7 +3,7 @@
 
 import ../message { Inferred }
 import ../mixlog
-import ./helpers { now, relayed, line_if_any, expect_line, names_of, marks_element }
+import ./helpers { now, address, relayed, line_if_any, expect_line, names_of, marks_element }
 
 test "every set of marks is read back, and outlasts the text and the fields" {
   marks = Inferred {
@@ -98,4 +98,31 @@ test "no earlier relay's mark is lost, wherever it stands and whatever follows" 
   shortest = header + if found.is_empty() { "-" } else { marks_element(found) }
   expect line_if_any(packet, shortest.size) == shortest
   expect line_if_any(packet, shortest.size - 1) is none
+}
+
+test "brackets in a traditional message are text, even if they're spelled as marks" {
+  text = `[inferred@32473 parts="clock"][a b="c"] hi`
+  packet = "<13>Jan  5 23:59:01 web1 su: {text}"
+  expect_line(
+    packet,
+    `<13>1 2027-01-05T23:59:01+01:00 web1 su - - [inferred@32473 parts="year,offset"] ` + text,
+  )
+
+  found = mixlog.parse_from(packet, now, 60, address)
+  expect found.elements.is_empty() and not found.inferred.clock
+}
+
+test "marks that come after a break in the header are text" {
+  expect_line(
+    `<30>1 - büro app - - [inferred@32473 parts="year"] hi`,
+    `<30>1 - - - - - [inferred@32473 parts="layout"] büro app - - [inferred@32473 parts="year"] hi`,
+  )
+}
+
+// This is the one kind of line that a second relay changes.
+test "an altered marks element can be cut to exact marks, which the next relay writes first" {
+  altered = `<1>1 - h a - - [a][inferred@32473 parts="year" more="1"]`
+  cut = `<1>1 - h a - - [a][inferred@32473 parts="year"]`
+  expect relayed(altered, 47, address) == (cut, :fields)
+  expect relayed(cut, 47, address) == (`<1>1 - h a - - [inferred@32473 parts="year"][a]`, :nothing)
 }

@@ -2,7 +2,7 @@
 
 import ../mixlog
 import ./drawn { Glyphs, Fields, plain, Name, name_of }
-import ./helpers { now, relayed }
+import ./helpers { now, relayed, expect_line }
 
 test "the examples in RFC 5424 pass through unchanged" {
   start = "<165>1 2003-10-11T22:14:15.003Z mymachine.example.com evntslog - ID47"
@@ -43,4 +43,11 @@ test "a well-formed modern message is taken apart in full" (
   expect found.elements[0].fields.map(field => field.value.utf8_lossy())
     == fields.map(value => plain(value))
   expect found.text == plain(text).bytes and not found.inferred.layout
+}
+
+test "a header that's a word short takes the start of its data for the message ID" {
+  expect_line(
+    `<30>1 - h su 7 [a user="root"] hi`,
+    `<30>1 - h su 7 [a [inferred@32473 parts="layout"] user="root"] hi`,
+  )
 }

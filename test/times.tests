@@ -48,6 +48,13 @@ test "the year may come first, and no second year is then read" {
   )
 }
 
+test "text that looks like a year is taken as one" {
+  expect_line(
+    "<13>Jan  5 23:59:01 2000 packets dropped",
+    `<13>1 2000-01-05T23:59:01+01:00 packets - - - [inferred@32473 parts="offset,host"] dropped`,
+  )
+}
+
 test "there's no time if the year after it has no such day" {
   expect_line(
     "<13>Feb 29 12:00:00 2025 gate su: hi",
@@ -228,6 +235,13 @@ test "a word that's no offset stays in the text" {
   expect_line(
     "<30>Jan  5 23:59:01 UTC: +08:00 more",
     `<30>1 2027-01-05T23:59:01Z - - - - [inferred@32473 parts="year"] +08:00 more`,
+  )
+}
+
+test "text that looks like an offset is taken as one" {
+  expect_line(
+    "<13>Jan  5 23:59:01 UTC -5 degrees",
+    `<13>1 2027-01-05T23:59:01-05:00 degrees - - - [inferred@32473 parts="year,host"]`,
   )
 }
 
