@@ -78,7 +78,7 @@ pub spec fn timestamp(stamp: Stamp) -> [u8] {
   opaque
   date = zero_padded(stamp.date.year, 4) + "-" + two(stamp.date.month) + "-" + two(stamp.date.day)
   clock = two(stamp.wall.hour) + ":" + two(stamp.wall.minute) + ":" + two(stamp.wall.second)
-  date + "T" + clock + fraction(stamp.wall.microsecond) + zone(stamp.offset)
+  date + "T" + clock + fraction(stamp.wall.microsecond) + z_or_offset(stamp.offset)
 }
 
 spec fn fraction(micros: Int) -> [u8] {
@@ -86,7 +86,7 @@ spec fn fraction(micros: Int) -> [u8] {
   "." + if micros % 1000 == 0 { zero_padded(micros / 1000, 3) } else { zero_padded(micros, 6) }
 }
 
-spec fn zone(offset: Int) -> [u8] {
+spec fn z_or_offset(offset: Int) -> [u8] {
   if offset == 0 { return "Z" }
   (if offset > 0 { "+" } else { "-" }) + two(offset.abs() / 60) + ":" + two(offset.abs() % 60)
 }

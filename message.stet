@@ -51,7 +51,7 @@ pub data Inferred {
   time: Bool = false,
   // The year is the one that's nearest the arrival.
   year: Bool = false,
-  // The time had no zone, so its offset is the one that the collector gave.
+  // The time had no offset, and no zone that settles one, so it has the collector's.
   offset: Bool = false,
   // No program follows the host, so it may really be the first word of the text.
   host: Bool = false,

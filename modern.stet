@@ -10,7 +10,7 @@ const quote_or_backslash = ascii_set("\"\\")
 
 // Reads what follows the priority, or returns none unless that begins with version 1 and a time. If
 // a later part is malformed, the parts before it are kept, and the text begins there. A time with
-// no zone gets `default_offset`.
+// no offset gets `default_offset`.
 pub fn parse(priority: Priority, bytes: [u8], default_offset: Offset) -> Message? {
   claim (result is none) == (said.modern_time(bytes) is none)
   claim if result is some(found) {
@@ -26,16 +26,16 @@ pub fn parse(priority: Priority, bytes: [u8], default_offset: Offset) -> Message
   }
 
   claim if result is some(found) and said.modern_time(bytes) is some(word) {
-    parts.account_for_modern(found, bytes[2..].cut(' ').1 else [], said.lacks_zone(word))
+    parts.account_for_modern(found, bytes[2..].cut(' ').1 else [], said.lacks_offset(word))
   }
 
   (word, after_time) = (try bytes.strip_prefix("1 ")).cut(' ')
   rest = after_time else []
   if word is ['-'] { return read_parts(priority, none, rest) }
 
-  (time, lacks_zone) = try stamp.read_rfc3339(word, default_offset)
+  (time, lacks_offset) = try stamp.read_rfc3339(word, default_offset)
   var found = read_parts(priority, time, rest)
-  if lacks_zone { found.inferred.offset = true }
+  if lacks_offset { found.inferred.offset = true }
   found
 }
 

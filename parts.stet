@@ -18,7 +18,7 @@ pub spec fn account_for(found: Message, body: [u8], arrival_micros: Int) -> Bool
   if said.is_rfc5424(body) {
     (time, after_time) = rest[2..].cut(' ')
     return found.style is :rfc5424
-      and account_for_modern(found, after_time else [], said.lacks_zone(time))
+      and account_for_modern(found, after_time else [], said.lacks_offset(time))
   }
 
   account_for_older(found, rest, arrival_micros)
@@ -156,17 +156,18 @@ pub spec fn after_tag(bytes: [u8], program: [u8], process_id: [u8]) -> [u8]? {
 
 // The bytes are those after the time. If the header breaks off, that has to be marked, or the
 // dashes that are written for its other parts would pass for the sender's. So does the offset of a
-// time that lacks a zone.
-pub spec fn account_for_modern(found: Message, bytes: [u8], lacks_zone: Bool) -> Bool {
+// time that lacks one.
+pub spec fn account_for_modern(found: Message, bytes: [u8], lacks_offset: Bool) -> Bool {
   opaque
   var rest = bytes
-  rest = after_name(rest, found.host) else return breaks_at_name(found, 0, 255, rest, lacks_zone)
-  rest = after_name(rest, found.program) else return breaks_at_name(found, 1, 48, rest, lacks_zone)
+  rest = after_name(rest, found.host) else return breaks_at_name(found, 0, 255, rest, lacks_offset)
   rest =
-    after_name(rest, found.process_id) else return breaks_at_name(found, 2, 128, rest, lacks_zone)
+    after_name(rest, found.program) else return breaks_at_name(found, 1, 48, rest, lacks_offset)
   rest =
-    after_name(rest, found.message_id) else return breaks_at_name(found, 3, 32, rest, lacks_zone)
-  has_data(found, rest, lacks_zone) or breaks_at_data(found, rest, lacks_zone)
+    after_name(rest, found.process_id) else return breaks_at_name(found, 2, 128, rest, lacks_offset)
+  rest =
+    after_name(rest, found.message_id) else return breaks_at_name(found, 3, 32, rest, lacks_offset)
+  has_data(found, rest, lacks_offset) or breaks_at_data(found, rest, lacks_offset)
 }
 
 // A header may only break off at a word that RFC 5424 doesn't allow there.
@@ -175,32 +176,32 @@ spec fn breaks_at_name(
   count: Int,
   max_size: Int,
   bytes: [u8],
-  lacks_zone: Bool,
+  lacks_offset: Bool,
 ) -> Bool {
   word = bytes[..bytes.find_or_end(' ')]
   not (1 <= word.size <= max_size and every byte in word { '!' <= byte <= '~' })
-    and found.inferred == Inferred { offset: lacks_zone, layout: true }
+    and found.inferred == Inferred { offset: lacks_offset, layout: true }
     and has_only_text(found, count, bytes)
 }
 
-spec fn has_data(found: Message, bytes: [u8], lacks_zone: Bool) -> Bool {
+spec fn has_data(found: Message, bytes: [u8], lacks_offset: Bool) -> Bool {
   any sent: List<Element> {
     after_data(bytes, sent) == text_of(found)
-      and found.inferred == merged_marks(sent, lacks_zone)
+      and found.inferred == merged_marks(sent, lacks_offset)
       and found.elements == sent.filter(element => not holds_marks(element))
   }
 }
 
-spec fn breaks_at_data(found: Message, bytes: [u8], lacks_zone: Bool) -> Bool {
+spec fn breaks_at_data(found: Message, bytes: [u8], lacks_offset: Bool) -> Bool {
   has_only_text(found, 4, bytes) and any whole: List<Element> {
     after_elements(bytes, whole) is not none
-      and found.inferred == Inferred { ..merged_marks(whole, lacks_zone), layout: true }
+      and found.inferred == Inferred { ..merged_marks(whole, lacks_offset), layout: true }
   }
 }
 
-spec fn merged_marks(elements: [Element], lacks_zone: Bool) -> Inferred {
+spec fn merged_marks(elements: [Element], lacks_offset: Bool) -> Inferred {
   earlier = marks_in(elements)
-  Inferred { ..earlier, offset: earlier.offset or lacks_zone }
+  Inferred { ..earlier, offset: earlier.offset or lacks_offset }
 }
 
 // Each mark that an earlier relay set in any of the elements, and no other.

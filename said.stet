@@ -154,17 +154,19 @@ pub spec fn modern_time(bytes: [u8]) -> [u8]? {
   if word == "-" or rfc3339(word) is not none { word } else { none }
 }
 
-// The zone may be missing, and so may its colon, though RFC 3339 requires both.
+// The offset may be missing, and so may its colon, though RFC 3339 requires both.
 pub spec fn rfc3339(word: [u8]) -> Time? {
   opaque
   if word.get(10) is not some('T' | 't') { return none }
   date = try time.Date.parse(word[..10])
   (wall, rest) = try clock(word[11..])
-  offset: Int? = if rest.size == 0 { none } else { try zone(rest) }
+  offset: Int? = if rest.size == 0 { none } else { try z_or_offset(rest) }
   Time { year: date.year, month: date.month, day: date.day, wall, offset }
 }
 
-pub spec fn lacks_zone(word: [u8]) -> Bool { rfc3339(word) is some(given) and given.offset is none }
+pub spec fn lacks_offset(word: [u8]) -> Bool {
+  rfc3339(word) is some(given) and given.offset is none
+}
 
 // Returns the time that the bytes begin with, and what follows it.
 pub spec fn traditional_time(bytes: [u8], arrival_micros: Int) -> (Time, [u8])? {
@@ -174,7 +176,7 @@ pub spec fn traditional_time(bytes: [u8], arrival_micros: Int) -> (Time, [u8])? 
 
   (early_year, month, day, after_date) = try calendar_date(first, after_first, arrival_micros)
   (wall, after_clock) = try clock(after_date)
-  (year, offset, after_time) = year_and_zone(after_clock, early_year, arrival_micros)
+  (year, offset, after_time) = time_ending(after_clock, early_year, arrival_micros)
 
   // The year 2000 has every day that any year has.
   if not calendar.exists(year else 2000, month, day) { return none }
@@ -209,11 +211,7 @@ spec fn day_numbered(word: [u8]) -> time.Day? {
 
 // The bytes are those after a time of day, and `early_year` is any that came before it. Returns the
 // year and the offset that the sender gave, and what follows them, with any final colon.
-pub spec fn year_and_zone(
-  bytes: [u8],
-  early_year: Int?,
-  arrival_micros: Int,
-) -> (Int?, Int?, [u8]) {
+pub spec fn time_ending(bytes: [u8], early_year: Int?, arrival_micros: Int) -> (Int?, Int?, [u8]) {
   opaque
   (first, after_first) = further_word(bytes)
   (second, after_second) = further_word(after_first)
@@ -326,7 +324,7 @@ pub spec fn fraction(bytes: [u8]) -> (Int, [u8])? {
   (value_of_digits((digits + "00000")[..6], 10), rest[digits.size..])
 }
 
-pub spec fn zone(bytes: [u8]) -> Int? {
+pub spec fn z_or_offset(bytes: [u8]) -> Int? {
   opaque
   if bytes is ['Z' | 'z'] { 0 } else { full_offset(bytes) }
 }

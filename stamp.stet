@@ -67,25 +67,26 @@ fn read_fraction(bytes: [u8]) -> (Microsecond, [u8])? {
   (Microsecond(micros), rest[fraction.size..])
 }
 
-// Reads a whole word such as "2003-10-11T22:14:15.003-07:00". Also returns whether it lacks a zone,
-// in which case it gets `default_offset`.
+// Reads a whole word such as "2003-10-11T22:14:15.003-07:00". Also returns whether it lacks an
+// offset, in which case it gets `default_offset`.
 pub fn read_rfc3339(word: [u8], default_offset: Offset) -> (Stamp, Bool)? {
   claim (result is none) == (said.rfc3339(word) is none)
-  claim if result is some((stamp, lacks_zone)) and said.rfc3339(word) is some(given) {
-    given.or_offset(default_offset) == said.in_full(stamp) and lacks_zone == (given.offset is none)
+  claim if result is some((stamp, lacks_offset)) and said.rfc3339(word) is some(given) {
+    given.or_offset(default_offset) == said.in_full(stamp)
+      and lacks_offset == (given.offset is none)
   }
 
   if word.size < 11 or word[10] is not 'T' | 't' { return none }
   date = try time.Date.parse(word[..10])
-  (wall, zone) = try read_wall_time(word[11..])
-  offset = if zone.is_empty() { default_offset } else { try read_zone(zone) }
-  (Stamp { date, wall, offset }, zone.is_empty())
+  (wall, rest) = try read_wall_time(word[11..])
+  offset = if rest.is_empty() { default_offset } else { try read_z_or_offset(rest) }
+  (Stamp { date, wall, offset }, rest.is_empty())
 }
 
-fn read_zone(zone: [u8]) -> Offset? {
-  claim result == said.zone(zone)
+fn read_z_or_offset(word: [u8]) -> Offset? {
+  claim result == said.z_or_offset(word)
 
-  if zone is ['Z' | 'z'] { 0 } else { read_offset(zone) }
+  if word is ['Z' | 'z'] { 0 } else { read_offset(word) }
 }
 
 // Reads a whole word such as "-07:00" or "-0700".

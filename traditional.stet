@@ -183,13 +183,13 @@ fn read_time(bytes: [u8], arrival: Arrival) -> (Stamp, Inferred, [u8])? {
 
   (word, after_word) = next_word(bytes)
   without_colon = word.strip_suffix(":") else word
-  if stamp.read_rfc3339(without_colon, arrival.offset) is some((dated, lacks_zone)) {
-    return (dated, Inferred { offset: lacks_zone }, after_word)
+  if stamp.read_rfc3339(without_colon, arrival.offset) is some((dated, lacks_offset)) {
+    return (dated, Inferred { offset: lacks_offset }, after_word)
   }
 
   (early_year, month, day, after_date) = try read_date(word, after_word, arrival)
   (wall, after_wall) = try stamp.read_wall_time(after_date)
-  (year, given_offset, after_time) = read_year_and_zone(after_wall, early_year, arrival)
+  (year, given_offset, after_time) = read_ending(after_wall, early_year, arrival)
 
   // Some routers put a colon after the time.
   rest = after_time.strip_prefix(":") else after_time
@@ -232,14 +232,17 @@ fn read_date(
   (first_year, month, day, after_day)
 }
 
-// Reads what may follow a time of day: a year, a zone's name and an offset, at most one of each, in
-// any order. Returns the sender's year, which is `early_year` if one came before the time of day,
+// A year, a zone and an offset are a word each, and none may come twice.
+const max_ending_words = 3
+
+// Reads a time's ending, which is any year, zone and offset after the time of day, in any order.
+// Returns the sender's year, which is `early_year` if one came before the time of day,
 // and the sender's offset.
-fn read_year_and_zone(bytes: [u8], early_year: Int?, arrival: Arrival) -> (Int?, Offset?, [u8]) {
-  claim result == said.year_and_zone(bytes, early_year, arrival.time)
+fn read_ending(bytes: [u8], early_year: Int?, arrival: Arrival) -> (Int?, Offset?, [u8]) {
+  claim result == said.time_ending(bytes, early_year, arrival.time)
 
   var ending = Ending { year: early_year, rest: bytes }
-  for count in 0..3 {
+  for count in 0..max_ending_words {
     invariant ending == with_words(Ending { year: early_year, rest: bytes }, count, arrival)
 
     ending = ending.with_next_word(arrival) else break
@@ -285,7 +288,7 @@ fn four_digits(word: [u8]) -> Int? {
   if word.size == 4 { word.parse_digits(10) } else { none }
 }
 
-// A name that several zones share has no offset.
+// A zone is a name such as "UTC". One that stands for several places has no offset.
 data Zone { offset: Offset? }
 
 fn zone_named(word: [u8]) -> Zone? {

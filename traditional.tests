@@ -166,8 +166,8 @@ test "a year or a zone may end the message, but needs a space before it" {
 }
 
 test "only a time with a month's name goes on with a year or a zone" {
-  (zone, word) = (each("", "Z"), each("2025", "UTC"))
-  expect parse(13, "2003-10-11T22:14:15{zone} {word} su: hi", today)?.host == word
+  (offset, word) = (each("", "Z"), each("2025", "UTC"))
+  expect parse(13, "2003-10-11T22:14:15{offset} {word} su: hi", today)?.host == word
 }
 
 test "the last year that counts goes by the arrival's year in UTC" {

@@ -46,7 +46,7 @@ pub table TimeForm | sent: Str              | marks: Str {
   zoned            | "Oct 11 22:14:15 UTC"  | "year"
   year_first       | "2026 Oct 11 22:14:15" | "offset"
   rfc3339          | "2026-10-11T22:14:15Z" | ""
-  zoneless         | "2026-10-11T22:14:15"  | "offset"
+  no_offset        | "2026-10-11T22:14:15"  | "offset"
 }
 
 // How a router, a switch or a firewall spells its header, up to the end of its time. One such is

@@ -47,7 +47,7 @@ test "an earlier relay's marks are kept even if another element was put before t
   expect relayed(packet).0 == "{header} {marks}{origin} hi"
 }
 
-test "the mark for a missing zone is merged with an earlier relay's marks" {
+test "the mark for a missing offset is merged with an earlier relay's marks" {
   expect_line(
     `<30>1 2027-01-05T23:59:01 web1 - - - [a b="c"][inferred@32473 parts="year,host"] hi`,
     `<30>1 2027-01-05T23:59:01+01:00 web1 - - - [inferred@32473 parts="year,offset,host"][a b="c"] hi`,

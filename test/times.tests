@@ -305,14 +305,14 @@ test "an offset in digits is the event's, whatever zone and year stand around it
 
 // RFC 3339 times
 
-test "an RFC 5424 time with no zone gets the collector's offset, and its mark" {
+test "an RFC 5424 time with no offset gets the collector's offset, and its mark" {
   expect_line(
     `<30>1 2027-01-05T23:59:01 web1 app 1 - [a b="c"] hi`,
     `<30>1 2027-01-05T23:59:01+01:00 web1 app 1 - [inferred@32473 parts="offset"][a b="c"] hi`,
   )
 }
 
-test "a traditional message may have an RFC 3339 time with no zone" {
+test "a traditional message may have an RFC 3339 time with no offset" {
   expect_line(
     "<30>2027-01-05T23:59:01.5 web1 app[1]: hi",
     `<30>1 2027-01-05T23:59:01.500+01:00 web1 app 1 - [inferred@32473 parts="offset"] hi`,
@@ -357,22 +357,22 @@ test "leaving out an offset's colon changes nothing, wherever the time stands" (
   }
 }
 
-test "leaving out a zone that's the collector's changes nothing but the mark" (
+test "leaving out an offset that's the collector's changes nothing but the mark" (
   sent: ArrivalSecond,
   offset: Offset,
   earlier: Inferred,
   parts: List<Part>,
 ) {
   local = time.format(Moment.from_seconds(sent)).trim_suffix("Z")
-  zone = in_digits(offset, ":")
+  digits = in_digits(offset, ":")
   marked = "h p 1 m [a]{marks_element(names_of(earlier))}"
   starts: List<Text> = ["", "<14>", "<14>1 "]
   headers: List<Text> = ["", "h ", "h p: ", "h p 1 ", "h p 1 m - ", marked, "{marked} "]
   for start in starts {
     for rest in headers {
-      zoned = jumble("{start}{local}{zone} {rest}", parts)
+      full = jumble("{start}{local}{digits} {rest}", parts)
       bare = jumble("{start}{local} {rest}", parts)
-      var expected = mixlog.parse(zoned, now, 0)
+      var expected = mixlog.parse(full, now, 0)
       expected.inferred.offset = true
       expect mixlog.parse(bare, now, offset) == expected
     }
