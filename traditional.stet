@@ -1,6 +1,6 @@
 // Reads the traditional style, which RFC 3164 describes and few senders follow exactly.
 
-part traditional/time, traditional/words
+part traditional/lead, traditional/time, traditional/words
 part proofs/traditional
 
 import time
@@ -103,41 +103,6 @@ fn with_tag(take found: Message, tag: Tag) -> Message {
   found.with_text(tag.text)
 }
 
-// What network gear puts before the time, as in "124: core1: 000456: *". A word that wasn't sent is
-// empty. It all counts only if `rest` begins with a time.
-data Lead { counter: [u8], host: Str, sequence: [u8], is_flagged: Bool, rest: [u8] }
-
-fn read_lead(bytes: [u8], arrival: Arrival) -> Lead {
-  claim message.is_word(result.host, message.max_host)
-  claim said.lead(bytes, arrival.time) == said.Lead {
-    counter: result.counter,
-    host: result.host,
-    sequence: result.sequence,
-    is_flagged: result.is_flagged,
-    rest: result.rest,
-  }
-
-  (counter, after_counter) = read_number(skip_spaces(bytes))
-  (host, after_host) = read_early_host(after_counter, arrival) else ("", after_counter)
-  (sequence, after_sequence) = read_number(after_host)
-  (is_flagged, rest) = read_flag(after_sequence)
-  Lead { counter, host, sequence, is_flagged, rest }
-}
-
-const max_number_digits = 10
-
-// Reads a counter or a sequence number, such as "124: ". If there's none, the digits are empty.
-fn read_number(bytes: [u8]) -> ([u8], [u8]) {
-  claim result == said.device_number(bytes)
-
-  size = bytes.skip(0, stamp.digits)
-  if 1 <= size <= max_number_digits and bytes[size..].strip_prefix(": ") is some(rest) {
-    return (bytes[..size], skip_spaces(rest))
-  }
-
-  ([], bytes)
-}
-
 // Reads "core1: ", or a lone colon, which gives an empty host.
 fn read_early_host(bytes: [u8], arrival: Arrival) -> (Str, [u8])? {
   claim (result is none) == (said.early_host(bytes, arrival.time) is none)
@@ -159,11 +124,6 @@ fn read_early_host(bytes: [u8], arrival: Arrival) -> (Str, [u8])? {
   if word.all(byte => byte.is_digit()) or word.starts_with("%") { return none }
   if stamp.read_rfc3339(read_flag(word).1, arrival.offset) is not none { return none }
   (host, rest)
-}
-
-// A device flags its time if its clock isn't set or synchronized.
-fn read_flag(bytes: [u8]) -> (Bool, [u8]) {
-  if bytes is ['*' | '.', ..] { (true, bytes[1..]) } else { (false, bytes) }
 }
 
 // Returns the host after the time, which is empty if there's none, and where a tag would begin.
