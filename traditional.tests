@@ -1,3 +1,5 @@
+// Tests of one part are in traditional/, beside it, and use the helpers here.
+
 // This is 2027-01-06T00:00:00Z, from a sender that's an hour ahead of UTC.
 const today = Arrival { time: 1_799_193_600_000_000, offset: 60 }
 
@@ -6,6 +8,16 @@ fn parts_of(text: Str) -> Text? {
   found = try parse(13, "Oct 11 22:14:15{text}", today)
   mark = if found.inferred.host { "?" } else { "" }
   "{found.host}{mark}|{found.program}|{found.process_id}|{found.text.utf8_lossy()}"
+}
+
+// Gives the host and the device's fields.
+fn lead_of(text: Str) -> Text? {
+  found = try parse(13, "{text}Oct 11 22:14:15 su: hi", today)
+  if not found.inferred.year { return none }
+  fields = found.elements.flat_map(
+    group => group.fields.map(field => "|{field.name}={field.value.utf8_lossy()}")
+  )
+  found.host + fields.join("")
 }
 
 test parts_of {
@@ -32,15 +44,6 @@ test parts_of {
   ""                                => "|||"
 }
 
-test "a lone colon is a separator only between a host and a program" {
-  expect parts_of(" h{each(" : ", "   :  ")}su[7]: hi") == "h|su|7|hi"
-
-  text = each(":", ": link up", ":su: hi", ": : su: hi", ":: su: hi")
-  expect parts_of(" h {text}") == "h?|||{text}"
-  expect parts_of(" : su: hi") == "|||: su: hi"
-  expect parts_of(" - : su: hi") == "|||- : su: hi"
-}
-
 test "a name that's too long for RFC 5424 stays in the text" {
   (host, program, id) = ("h".repeat(255), "p".repeat(48), "1".repeat(128))
   expect parts_of(" {host} {program}[{id}]: hi") == "{host}|{program}|{id}|hi"
@@ -64,37 +67,4 @@ test "a host is a name or an address, and a tag is a printable word" {
   in_id = parse(13, concat([start, " h su[1", [byte], "2]: hi"]), today)?.process_id.size == 3
   expect in_id == (33 <= byte <= 126 and not ":[]".bytes.has(byte))
   expect in_program == (in_id and not `{"`.bytes.has(byte))
-}
-
-test "a word that's nearly an address is a host only before the time" {
-  word = each(
-    "fe80::g",
-    "fe80::1%",
-    "fe80::1%a%b",
-    "fe80::1%a:b",
-    "a%b:c",
-    "a-b:c",
-    "web1:514",
-    "a@fe80::1",
-    "fe80::1%eth0/1",
-  )
-  expect parts_of(" {word} su: hi") == "|||{word} su: hi"
-  expect lead_of("{word}: ") == word
-}
-
-// Gives the host and the device's fields.
-fn lead_of(text: Str) -> Text? {
-  found = try parse(13, "{text}Oct 11 22:14:15 su: hi", today)
-  if not found.inferred.year { return none }
-  fields = found.elements.flat_map(
-    group => group.fields.map(field => "|{field.name}={field.value.utf8_lossy()}")
-  )
-  found.host + fields.join("")
-}
-
-test "after a host and a time, only a program is looked for" {
-  text = each("gate su: hi", "- su: hi", ": su: hi", "")
-  found = parse(13, "core1: Oct 11 22:14:15 {text}", today) else panic("it wasn't recognized")
-  expect found.host == "core1" and found.inferred.host
-  expect found.program == "" and found.text == text.bytes
 }

@@ -8,9 +8,13 @@ const tag_bytes = ascii_set_where(c => '!' <= c <= '~' and c is not ':' | '[' | 
 // A word with one of these is likelier to be the start of JSON.
 const program_bytes = tag_bytes.without(`{"`)
 
+// `text` is all that follows the tag.
 data Tag { program: Str, process_id: Str, text: [u8] }
   where message.is_word(program, message.max_program)
     and message.is_word(process_id, message.max_process_id)
+
+// Stands for a missing tag, so that all of the bytes are text.
+fn no_tag(text: [u8]) -> Tag { Tag { program: "", process_id: "", text } }
 
 // Reads "su: " or "su[77]: ". A tag that's too long for RFC 5424 stays in the text, where it's
 // whole.
