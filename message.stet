@@ -2,15 +2,13 @@
 
 import ./format
 import ./parts
+import ./priority { Facility, Priority, Severity }
 import ./rules { is_printable }
 import ./stamp { Stamp }
 
 // A message that's `unrecognized` has no header that could be read, so all but its priority is
 // text.
 pub type Style = rfc5424 | traditional | unrecognized
-
-pub type Facility = Int where 0 <= it <= 23
-pub type Severity = Int where 0 <= it <= 7
 
 pub const printable = ascii_set_where(c => '!' <= c <= '~')
 pub const max_host = 255
@@ -173,9 +171,6 @@ pub data Message {
     and is_word(message_id, max_message_id)
 
 pub const bom = "\u{feff}"
-
-// The facility times 8, plus the severity.
-pub type Priority = Int where 0 <= it <= 191
 
 // Starts a message that has no other parts yet.
 pub fn Message.new(style: Style, priority: Priority, time: Stamp?) -> Message {

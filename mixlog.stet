@@ -5,9 +5,11 @@ must not panic
 import ./arrival { Arrival, UnixMicros }
 import ./format
 import ./line { Loss }
-import ./message { Message, Priority, Inferred }
+import ./message { Message, Inferred }
 import ./modern
 import ./parts
+import ./priority { default_priority, read_priority }
+import ./promises { guesses_in, has_honest_priority, has_honest_time, has_likely_names, refusal }
 import ./rules { can_be_host, is_one_line }
 import ./said
 import ./stamp { Offset }
@@ -17,8 +19,8 @@ import ./traditional
 // dropped.
 pub type Problem = empty | bad_arrival_time | bad_offset | no_room(Size)
 
-// This is user.notice, which RFC 3164 gives to a message that has no priority.
-const default_priority = 13
+// The line is the first `size` bytes of the buffer.
+pub data Written { size: Size, loss: Loss }
 
 // A sender's framing may leave these at the end of a message.
 const terminators = ascii_set("\n\r\0")
@@ -62,10 +64,10 @@ export fn parse(packet: [u8], arrival_micros: Int, offset_minutes: Int) -> Messa
 
   arrival = Arrival { time, offset }
   if read_priority(bytes) is some((priority, rest)) {
-    return modern.parse(priority, rest, offset) else parse_older(priority, rest, arrival)
+    return modern.parse(priority, rest, offset) else traditional.parse(priority, rest, arrival)
   }
 
-  var found = parse_older(default_priority, bytes, arrival)
+  var found = traditional.parse(default_priority, bytes, arrival)
   found.inferred.priority = true
   found
 }
@@ -112,56 +114,6 @@ export fn parse_from(
 
   parse(packet, arrival_micros, offset_minutes).with_sender(sender)
 }
-
-// Why a message can't be read, if it can't.
-spec fn refusal(packet: [u8], arrival_micros: Int, offset_minutes: Int) -> Problem? {
-  if not 0 <= arrival_micros < 253_402_300_800_000_000 { return :bad_arrival_time }
-  if not -1440 < offset_minutes < 1440 { return :bad_offset }
-  if packet.all(byte => byte is '\n' | '\r' | 0) { :empty } else { none }
-}
-
-// Whether the priority is the sender's, or there was none and it's marked.
-spec fn has_honest_priority(found: Message, body: [u8]) -> Bool {
-  priority = found.facility * 8 + found.severity
-  match said.priority(body) {
-    some((given, _)) => priority == given
-    none => priority == 13 and found.inferred.priority
-  }
-}
-
-// Whether the time has all that the sender gave, and each part that's filled in is marked.
-spec fn has_honest_time(found: Message, body: [u8], arrival: Arrival) -> Bool {
-  given = said.time_of(body, arrival.time) else {
-    if said.is_rfc5424(body) { return found.time is none }
-    return found.inferred.time and found.time is some(stamp) and stamp.unix_micros() == arrival.time
-  }
-
-  found.time is some(stamp)
-    and arrival.fills_in(given, stamp)
-    and (given.year is not none or found.inferred.year)
-    and (given.offset is not none or found.inferred.offset)
-}
-
-spec fn guesses_in(found: Message, body: [u8], arrival_micros: Int) -> Inferred {
-  given = said.time_of(body, arrival_micros)
-  Inferred {
-    priority: said.priority(body) is none,
-    time: given is none,
-    year: given is some(sent) and sent.year is none,
-    offset: given is some(sent) and sent.offset is none,
-    host: found.host.size > 0 and found.program.size == 0,
-    clock: given is not none and said.lead(said.after_priority(body), arrival_micros).is_flagged,
-  }
-}
-
-// The bytes are those after the priority, in a message that isn't RFC 5424.
-spec fn has_likely_names(found: Message, bytes: [u8], arrival_micros: Int) -> Bool {
-  is_late = found.host.size > 0 and found.host.bytes != said.lead(bytes, arrival_micros).host
-  (not is_late or said.is_late_host(found.host, found.program.size > 0))
-    and (found.program.size == 0 or said.is_program(found.program))
-}
-
-pub data Written { size: Size, loss: Loss }
 
 // Reads one message as `parse` does, and writes it at the start of `buffer`, as one line of RFC
 // 5424 in UTF-8 with no newline or zero byte after it. The buffer's size is the relay's limit. It
@@ -251,32 +203,4 @@ export fn rewrite_from(
   fitted = line.within(entry, buffer.size) catch e { fail Problem.no_room(e.needed) }
   buffer[..fitted.text.size].copy_from(fitted.text)
   Written { size: fitted.text.size, loss: fitted.loss }
-}
-
-fn read_priority(bytes: [u8]) -> (Priority, [u8])? {
-  claim result == said.priority(bytes)
-
-  inside = try bytes.strip_prefix("<")
-  size = inside.skip(0, stamp.digits)
-  if size > 3 { return none }
-  (try Priority.of(try inside[..size].parse_digits(10)), try inside[size..].strip_prefix(">"))
-}
-
-fn parse_older(priority: Priority, bytes: [u8], arrival: Arrival) -> Message {
-  spec lead = said.lead(bytes, arrival.time)
-  claim result.facility * 8 + result.severity == priority
-  claim parts.account_for_older(result, bytes, arrival.time)
-  claim has_likely_names(result, bytes, arrival.time)
-  claim result.time is some(sent) and match said.traditional_time(lead.rest, arrival.time) {
-    some((given, _)) => arrival.fills_in(given, sent)
-    none => sent.unix_micros() == arrival.time
-  }
-
-  proof parts.lead_is_whole(bytes, arrival.time)
-  if traditional.parse(priority, bytes, arrival) is some(found) { return found }
-  if traditional.parse_timeless(priority, bytes, arrival) is some(found) { return found }
-
-  var found = Message.new(:unrecognized, priority, arrival.stamp())
-  found.inferred.time = true
-  found.with_text(bytes)
 }

@@ -1,7 +1,8 @@
 // Reads the style of RFC 5424.
 
-import ./message { Message, Priority, Element, Field, Inferred }
+import ./message { Message, Element, Field, Inferred }
 import ./parts
+import ./priority { Priority }
 import ./said
 import ./stamp { Stamp, Offset }
 

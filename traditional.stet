@@ -6,14 +6,37 @@ part proofs/traditional
 import time
 import ./arrival { Arrival, Yearless }
 import ./device
-import ./message { Message, Priority, Inferred }
+import ./message { Message, Inferred }
 import ./parts
+import ./priority { Priority }
+import ./promises { has_likely_names }
 import ./said
 import ./stamp { Stamp, Offset }
 
+// Reads what follows the priority in any message that isn't RFC 5424. If it has neither a time nor
+// a program, it's all text.
+pub fn parse(priority: Priority, bytes: [u8], arrival: Arrival) -> Message {
+  spec lead = said.lead(bytes, arrival.time)
+  claim result.facility * 8 + result.severity == priority
+  claim parts.account_for_older(result, bytes, arrival.time)
+  claim has_likely_names(result, bytes, arrival.time)
+  claim result.time is some(sent) and match said.traditional_time(lead.rest, arrival.time) {
+    some((given, _)) => arrival.fills_in(given, sent)
+    none => sent.unix_micros() == arrival.time
+  }
+
+  proof parts.lead_is_whole(bytes, arrival.time)
+  if parse_timed(priority, bytes, arrival) is some(found) { return found }
+  if parse_timeless(priority, bytes, arrival) is some(found) { return found }
+
+  var found = Message.new(:unrecognized, priority, arrival.stamp())
+  found.inferred.time = true
+  found.with_text(bytes)
+}
+
 // Reads what follows the priority, or returns none unless it has a time, after any words that may
 // come before one.
-pub fn parse(priority: Priority, bytes: [u8], arrival: Arrival) -> Message? {
+fn parse_timed(priority: Priority, bytes: [u8], arrival: Arrival) -> Message? {
   spec before = said.lead(bytes, arrival.time)
   spec start = said.traditional_time(before.rest, arrival.time)
   claim (result is none) == (start is none)
@@ -56,7 +79,7 @@ pub fn parse(priority: Priority, bytes: [u8], arrival: Arrival) -> Message? {
 
 // Reads what follows the priority in a message with no time, or returns none unless that begins
 // with a tag, or with a counter and a tag.
-pub fn parse_timeless(priority: Priority, bytes: [u8], arrival: Arrival) -> Message? {
+fn parse_timeless(priority: Priority, bytes: [u8], arrival: Arrival) -> Message? {
   claim (result is not none) == said.begins_with_program(bytes)
   claim if result is some(found) {
     found.style is :traditional

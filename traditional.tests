@@ -5,14 +5,14 @@ const today = Arrival { time: 1_799_193_600_000_000, offset: 60 }
 
 // A host that's marked as a guess gets a question mark.
 fn parts_of(text: Str) -> Text? {
-  found = try parse(13, "Oct 11 22:14:15{text}", today)
+  found = try parse_timed(13, "Oct 11 22:14:15{text}", today)
   mark = if found.inferred.host { "?" } else { "" }
   "{found.host}{mark}|{found.program}|{found.process_id}|{found.text.utf8_lossy()}"
 }
 
 // Gives the host and the device's fields.
 fn lead_of(text: Str) -> Text? {
-  found = try parse(13, "{text}Oct 11 22:14:15 su: hi", today)
+  found = try parse_timed(13, "{text}Oct 11 22:14:15 su: hi", today)
   if not found.inferred.year { return none }
   fields = found.elements.flat_map(
     group => group.fields.map(field => "|{field.name}={field.value.utf8_lossy()}")
@@ -56,15 +56,15 @@ test "a name that's too long for RFC 5424 stays in the text" {
 test "a host is a name or an address, and a tag is a printable word" {
   byte = u8(each(0..256))
   start = "Oct 11 22:14:15"
-  in_host = parse(13, concat([start, " a", [byte], "b su: hi"]), today)?.host.size == 3
+  in_host = parse_timed(13, concat([start, " a", [byte], "b su: hi"]), today)?.host.size == 3
   expect in_host == (byte.is_letter() or byte.is_digit() or ".-_:%@/()".bytes.has(byte))
-  expect in_host == (parse(13, concat(["a", [byte], "b: ", start]), today)?.host.size == 3)
+  expect in_host == (parse_timed(13, concat(["a", [byte], "b: ", start]), today)?.host.size == 3)
 
-  with_no_program = parse(13, concat([start, " a", [byte], "b hi"]), today)?.host.size == 3
+  with_no_program = parse_timed(13, concat([start, " a", [byte], "b hi"]), today)?.host.size == 3
   expect with_no_program == (in_host and not "@/()".bytes.has(byte))
 
-  in_program = parse(13, concat([start, " h a", [byte], "b: hi"]), today)?.program.size == 3
-  in_id = parse(13, concat([start, " h su[1", [byte], "2]: hi"]), today)?.process_id.size == 3
+  in_program = parse_timed(13, concat([start, " h a", [byte], "b: hi"]), today)?.program.size == 3
+  in_id = parse_timed(13, concat([start, " h su[1", [byte], "2]: hi"]), today)?.process_id.size == 3
   expect in_id == (33 <= byte <= 126 and not ":[]".bytes.has(byte))
   expect in_program == (in_id and not `{"`.bytes.has(byte))
 }

@@ -25,7 +25,7 @@ test "a word that's nearly an address is a host only before the time" {
 
 test "after a host and a time, only a program is looked for" {
   text = each("gate su: hi", "- su: hi", ": su: hi", "")
-  found = parse(13, "core1: Oct 11 22:14:15 {text}", today) else panic("it wasn't recognized")
+  found = parse_timed(13, "core1: Oct 11 22:14:15 {text}", today) else panic("it wasn't recognized")
   expect found.host == "core1" and found.inferred.host
   expect found.program == "" and found.text == text.bytes
 }

@@ -39,7 +39,7 @@ test "a host before the time may be as long as RFC 5424 allows, and no longer" {
 
 test "a word that begins a time isn't a host, even if another time follows" {
   (counter, flag) = (each("", "7: "), each("", ".", "*"))
-  found = parse(13, "{counter}{flag}2003-10-11T22:14:15Z: Jan 5 23:59:01 hi", today)
+  found = parse_timed(13, "{counter}{flag}2003-10-11T22:14:15Z: Jan 5 23:59:01 hi", today)
   expect found?.time?.date.year == 2003 and found?.host == "Jan"
   expect found?.inferred.clock == (flag != "")
 }

@@ -1,6 +1,6 @@
 // The marks follow the time.
 fn time_of(text: Str) -> Text? {
-  found = try parse(13, "{text} host su: hi", today)
+  found = try parse_timed(13, "{text} host su: hi", today)
   var written = ""
   (try found.time).add_to(edit written)
   if found.inferred.year { written.add(" year") }
@@ -111,7 +111,8 @@ test "a time takes one offset, and none after its colon" {
 }
 
 test "only a time with a month's name goes on with an offset" {
-  found = parse(13, "2003-10-11T22:14:15 +08:00 su: hi", today) else panic("it wasn't recognized")
+  found =
+    parse_timed(13, "2003-10-11T22:14:15 +08:00 su: hi", today) else panic("it wasn't recognized")
   expect found.time?.offset == 60 and found.inferred.offset
   expect found.text == "+08:00 su: hi".bytes
 }
@@ -124,13 +125,13 @@ test "a year or a zone may end the message, but needs a space before it" {
 
 test "only a time with a month's name goes on with a year or a zone" {
   (offset, word) = (each("", "Z"), each("2025", "UTC"))
-  expect parse(13, "2003-10-11T22:14:15{offset} {word} su: hi", today)?.host == word
+  expect parse_timed(13, "2003-10-11T22:14:15{offset} {word} su: hi", today)?.host == word
 }
 
 test "the last year that counts goes by the arrival's year in UTC" {
   // This is 2027-01-01T00:00:00Z.
   (new_year, offset) = (1_798_761_600_000_000, each(-600, 0, 600))
   packet = "Jan 1 00:00:00 2028 su: hi"
-  expect parse(13, packet, Arrival { time: new_year - 1, offset })?.host == "2028"
-  expect parse(13, packet, Arrival { time: new_year, offset })?.time?.date.year == 2028
+  expect parse_timed(13, packet, Arrival { time: new_year - 1, offset })?.host == "2028"
+  expect parse_timed(13, packet, Arrival { time: new_year, offset })?.time?.date.year == 2028
 }

@@ -1,0 +1,56 @@
+// What the calls in mixlog.stet promise, for their claims to judge them by. None of this is built.
+
+import ./arrival { Arrival }
+import ./message { Message, Inferred }
+import ./mixlog { Problem }
+import ./said
+
+// Why a message can't be read, if it can't.
+pub spec fn refusal(packet: [u8], arrival_micros: Int, offset_minutes: Int) -> Problem? {
+  if not 0 <= arrival_micros < 253_402_300_800_000_000 { return :bad_arrival_time }
+  if not -1440 < offset_minutes < 1440 { return :bad_offset }
+  if packet.all(byte => byte is '\n' | '\r' | 0) { :empty } else { none }
+}
+
+// Whether the priority is the sender's, or there was none and it's marked.
+pub spec fn has_honest_priority(found: Message, body: [u8]) -> Bool {
+  priority = found.facility * 8 + found.severity
+  match said.priority(body) {
+    some((given, _)) => priority == given
+    none => priority == 13 and found.inferred.priority
+  }
+}
+
+// Whether the time has all that the sender gave, and each part that's filled in is marked.
+pub spec fn has_honest_time(found: Message, body: [u8], arrival: Arrival) -> Bool {
+  given = said.time_of(body, arrival.time) else {
+    if said.is_rfc5424(body) { return found.time is none }
+    return found.inferred.time and found.time is some(stamp) and stamp.unix_micros() == arrival.time
+  }
+
+  found.time is some(stamp)
+    and arrival.fills_in(given, stamp)
+    and (given.year is not none or found.inferred.year)
+    and (given.offset is not none or found.inferred.offset)
+}
+
+// Just the marks that a message should have, if it isn't RFC 5424.
+pub spec fn guesses_in(found: Message, body: [u8], arrival_micros: Int) -> Inferred {
+  given = said.time_of(body, arrival_micros)
+  Inferred {
+    priority: said.priority(body) is none,
+    time: given is none,
+    year: given is some(sent) and sent.year is none,
+    offset: given is some(sent) and sent.offset is none,
+    host: found.host.size > 0 and found.program.size == 0,
+    clock: given is not none and said.lead(said.after_priority(body), arrival_micros).is_flagged,
+  }
+}
+
+// Whether a host after the time and a program are spelled as those may be. The bytes are those
+// after the priority, in a message that isn't RFC 5424.
+pub spec fn has_likely_names(found: Message, bytes: [u8], arrival_micros: Int) -> Bool {
+  is_late = found.host.size > 0 and found.host.bytes != said.lead(bytes, arrival_micros).host
+  (not is_late or said.is_late_host(found.host, found.program.size > 0))
+    and (found.program.size == 0 or said.is_program(found.program))
+}
