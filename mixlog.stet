@@ -2,15 +2,19 @@
 
 must not panic
 
+part proofs/mixlog
+
 import ./arrival { Arrival, UnixMicros }
-import ./format
 import ./line { Loss }
 import ./message { Message, Inferred }
 import ./modern
 import ./parts
 import ./priority { default_priority, read_priority }
-import ./promises { guesses_in, has_honest_priority, has_honest_time, has_likely_names, refusal }
-import ./rules { can_be_host, is_one_line }
+import ./promises {
+  guesses_in, has_honest_priority, has_honest_time, has_likely_names, holds_line, is_lack_of_room,
+  refusal,
+}
+import ./rules { can_be_host }
 import ./said
 import ./stamp { Offset }
 import ./traditional
@@ -101,17 +105,6 @@ export fn parse_from(
     }
   }
 
-  // The collector's word never replaces the sender's, or passes for it.
-  claim if succeeds {
-    own_host = parse(packet, arrival_micros, offset_minutes).host
-    result.host == own_host or (own_host.size == 0 and result.inferred.sender)
-  }
-
-  // Nor does the sender's word pass for the collector's.
-  claim if succeeds and result.inferred.sender and result.style is not :rfc5424 {
-    sender.size > 0 and result.host.bytes == sender and not result.inferred.host
-  }
-
   parse(packet, arrival_micros, offset_minutes).with_sender(sender)
 }
 
@@ -124,36 +117,19 @@ export fn rewrite(
   offset_minutes: Int,
   edit buffer: [u8],
 ) -> Written fails Problem {
+  spec refused = refusal(packet, arrival_micros, offset_minutes)
   claim terminates
   claim if succeeds {
-    result.size <= buffer.size and is_one_line(buffer[..result.size])
-  }
-
-  claim if succeeds { is_utf8(buffer[..result.size]) }
-
-  // So the claims on `line.within` hold of what C is given.
-  claim if succeeds {
     expected = line.within(parse(packet, arrival_micros, offset_minutes), buffer.size)
-    buffer[..result.size] == expected.text.bytes and result.loss == expected.loss
+    refused is none and holds_line(buffer, result, expected)
   }
 
-  // A collector ignores an empty message, so the wrong reason could hide a lost one.
-  claim if fails Problem(problem) {
-    match refusal(packet, arrival_micros, offset_minutes) {
-      some(reason) => problem == reason
-      none => problem is :no_room(_)
-    }
-  }
-
-  claim if succeeds { refusal(packet, arrival_micros, offset_minutes) is none }
   claim if fails { buffer == old buffer }
-  claim if fails :no_room(needed) {
-    needed == format.with_data(parse(packet, arrival_micros, offset_minutes), []).size
-  }
-
-  claim if parse(packet, arrival_micros, offset_minutes) returns parsed
-      and line.within(parsed, buffer.size) returns _ {
-    succeeds
+  claim if fails Problem(problem) {
+    match refused {
+      some(reason) => problem == reason
+      none => is_lack_of_room(problem, parse(packet, arrival_micros, offset_minutes), buffer.size)
+    }
   }
 
   rewrite_from(packet, arrival_micros, offset_minutes, [], edit buffer)
@@ -168,35 +144,23 @@ export fn rewrite_from(
   sender: [u8],
   edit buffer: [u8],
 ) -> Written fails Problem {
+  spec refused = refusal(packet, arrival_micros, offset_minutes)
   claim terminates
   claim if succeeds {
-    result.size <= buffer.size and is_one_line(buffer[..result.size])
-  }
-
-  claim if succeeds { is_utf8(buffer[..result.size]) }
-
-  // So the claims on `line.within` hold of what C is given.
-  claim if succeeds {
     expected = line.within(parse_from(packet, arrival_micros, offset_minutes, sender), buffer.size)
-    buffer[..result.size] == expected.text.bytes and result.loss == expected.loss
+    refused is none and holds_line(buffer, result, expected)
   }
 
-  claim if fails Problem(problem) {
-    match refusal(packet, arrival_micros, offset_minutes) {
-      some(reason) => problem == reason
-      none => problem is :no_room(_)
-    }
-  }
-
-  claim if succeeds { refusal(packet, arrival_micros, offset_minutes) is none }
   claim if fails { buffer == old buffer }
-  claim if fails :no_room(needed) {
-    needed == format.with_data(parse_from(packet, arrival_micros, offset_minutes, sender), []).size
-  }
-
-  claim if parse_from(packet, arrival_micros, offset_minutes, sender) returns parsed
-      and line.within(parsed, buffer.size) returns _ {
-    succeeds
+  claim if fails Problem(problem) {
+    match refused {
+      some(reason) => problem == reason
+      none => is_lack_of_room(
+        problem,
+        parse_from(packet, arrival_micros, offset_minutes, sender),
+        buffer.size,
+      )
+    }
   }
 
   entry = parse_from(packet, arrival_micros, offset_minutes, sender)

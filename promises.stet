@@ -1,11 +1,15 @@
 // What the calls in mixlog.stet promise, for their claims to judge them by. None of this is built.
 
 import ./arrival { Arrival }
+import ./format
+import ./line { Line }
 import ./message { Message, Inferred }
-import ./mixlog { Problem }
+import ./mixlog { Problem, Written }
+import ./rules { is_one_line }
 import ./said
 
-// Why a message can't be read, if it can't.
+// Why a message can't be read, if it can't. A collector ignores an empty message, so the wrong
+// reason could hide a lost one.
 pub spec fn refusal(packet: [u8], arrival_micros: Int, offset_minutes: Int) -> Problem? {
   if not 0 <= arrival_micros < 253_402_300_800_000_000 { return :bad_arrival_time }
   if not -1440 < offset_minutes < 1440 { return :bad_offset }
@@ -53,4 +57,20 @@ pub spec fn has_likely_names(found: Message, bytes: [u8], arrival_micros: Int) -
   is_late = found.host.size > 0 and found.host.bytes != said.lead(bytes, arrival_micros).host
   (not is_late or said.is_late_host(found.host, found.program.size > 0))
     and (found.program.size == 0 or said.is_program(found.program))
+}
+
+// Whether the buffer begins with one line of UTF-8, and that's the expected one. The calls expect
+// what `line.within` returns, so its claims hold of what C is given.
+pub spec fn holds_line(buffer: [u8], written: Written, expected: Line) -> Bool {
+  if written.size > buffer.size { return false }
+  bytes = buffer[..written.size]
+  is_one_line(bytes)
+    and is_utf8(bytes)
+    and bytes == expected.text.bytes
+    and written.loss == expected.loss
+}
+
+// Whether the header and the marks are over the limit, and the problem has the size that they need.
+pub spec fn is_lack_of_room(problem: Problem, entry: Message, limit: Int) -> Bool {
+  problem is :no_room(needed) and needed == format.with_data(entry, []).size and needed > limit
 }
