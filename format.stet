@@ -3,7 +3,8 @@
 
 part proofs/format
 
-import ./message { Message, Element, Field, Inferred }
+import ./marks { Inferred }
+import ./message { Message, Element, Field }
 import ./stamp { Stamp }
 
 // The line that has all of the message.

@@ -2,6 +2,7 @@
 
 import ./escape
 import ./format
+import ./marks { marks_field, marks_id }
 import ./message { Message, Element, Field }
 import ./rules { can_cut, is_one_line, is_printable }
 
@@ -121,7 +122,7 @@ fn head_of(entry: Message) -> Text {
   add_word(edit out, entry.message_id)
   out.push(' ')
   if entry.inferred.is_any() {
-    out.add("[{message.marks_id} {message.marks_field}=\"{entry.inferred.names()}\"]")
+    out.add("[{marks_id} {marks_field}=\"{entry.inferred.names()}\"]")
   }
 
   out

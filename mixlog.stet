@@ -6,7 +6,8 @@ part proofs/mixlog
 
 import ./arrival { Arrival, UnixMicros }
 import ./line { Loss }
-import ./message { Message, Inferred }
+import ./marks { Inferred }
+import ./message { Message }
 import ./modern
 import ./parts
 import ./priority { default_priority, read_priority }

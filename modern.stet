@@ -1,6 +1,7 @@
 // Reads the style of RFC 5424.
 
-import ./message { Message, Element, Field, Inferred }
+import ./marks { Inferred, marks_in }
+import ./message { Message, Element, Field }
 import ./parts
 import ./priority { Priority }
 import ./said
@@ -36,6 +37,8 @@ pub fn parse(priority: Priority, bytes: [u8], default_offset: Offset) -> Message
 
   (time, lacks_offset) = try stamp.read_rfc3339(word, default_offset)
   var found = read_parts(priority, time, rest)
+
+  // This comes last, since `read_parts` sets the marks to those of earlier relays.
   if lacks_offset { found.inferred.offset = true }
   found
 }
@@ -56,7 +59,7 @@ fn read_parts(priority: Priority, time: Stamp?, bytes: [u8]) -> Message {
     header_word(rest, message.max_message_id) else return broken_at(found, rest)
   (sent, text) = structured_data(rest) else {
     // As mere text, an earlier relay's marks could be cut off.
-    found.inferred = message.marks_in(whole_elements(rest).0)
+    found.inferred = marks_in(whole_elements(rest).0)
     return broken_at(found, rest)
   }
 

@@ -13,7 +13,7 @@ test "the header is separated from the text" {
   expect found.host == "mymachine.example.com" and found.program == "su"
   expect found.process_id == "77" and found.message_id == "ID47"
   expect found.has_bom and found.text == "'su root' failed".bytes
-  expect found.inferred == message.Inferred {}
+  expect found.inferred == Inferred {}
 }
 
 test "a dash means that there's none, which isn't a guess" {
@@ -67,32 +67,32 @@ test "each part of the header may be as long as RFC 5424 allows, and no longer" 
   words[place] = "x".repeat(max_size)
   longest = parsed("1 - {words.join(" ")} - hi")
   expect header_of(longest) == words
-  expect longest.text == "hi".bytes and longest.inferred == message.Inferred {}
+  expect longest.text == "hi".bytes and longest.inferred == Inferred {}
 
   words[place].push('x')
   too_long = parsed("1 - {words.join(" ")} - hi")
   expect header_of(too_long)[..place] == words[..place]
   expect header_of(too_long)[place..].all(word => word.is_empty())
   expect too_long.text == "{words[place..].join(" ")} - hi".bytes
-  expect too_long.inferred == message.Inferred { layout: true }
+  expect too_long.inferred == Inferred { layout: true }
 }
 
 test "an element's or a field's name may have 32 bytes, and no more" {
   longest = "n".repeat(32)
   found = parsed("1 - h p - - [{longest} {longest}=\"v\"] hi")
   expect fields_of(found) == ["{longest}.{longest}=v"]
-  expect found.text == "hi".bytes and found.inferred == message.Inferred {}
+  expect found.text == "hi".bytes and found.inferred == Inferred {}
 
   tail = each("[{longest}n k=\"v\"] hi", "[a {longest}n=\"v\"] hi")
   too_long = parsed("1 - h p - - {tail}")
   expect too_long.elements.is_empty() and too_long.text == tail.bytes
-  expect too_long.inferred == message.Inferred { layout: true }
+  expect too_long.inferred == Inferred { layout: true }
 }
 
 test "a name can't be empty" {
   (start, tail) = each(("1 - h ", " 1 m - hi"), ("1 - h p 1 m ", `[a ="v"] hi`))
   found = parsed("{start}{tail}")
-  expect found.text == tail.bytes and found.inferred == message.Inferred { layout: true }
+  expect found.text == tail.bytes and found.inferred == Inferred { layout: true }
 }
 
 test "a name can't hold a line break" {
@@ -116,12 +116,12 @@ test "other text isn't taken for this style" {
 
 test "an earlier relay's marks are read as marks" {
   found = parsed(`1 - - - - - [inferred@32473 parts="year,offset"][a]`)
-  expect found.inferred == message.Inferred { year: true, offset: true }
+  expect found.inferred == Inferred { year: true, offset: true }
   expect found.elements.map(group => group.id) == ["a"]
 }
 
 test "an element that only looks like the marks is kept as it is" {
   fields = each("", ` parts=""`, ` parts="year,moon"`, ` part="year"`, ` parts="year" more="1"`)
   found = parsed("1 - - - - - [inferred@32473{fields}]")
-  expect found.inferred == message.Inferred {} and found.elements.size == 1
+  expect found.inferred == Inferred {} and found.elements.size == 1
 }

@@ -8,7 +8,8 @@ part proofs/parts
 
 import ./calendar
 import ./format
-import ./message { Message, Element, Field, Inferred }
+import ./marks { Inferred }
+import ./message { Message, Element, Field }
 import ./said
 import ./stamp { Stamp }
 

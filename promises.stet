@@ -3,7 +3,8 @@
 import ./arrival { Arrival }
 import ./format
 import ./line { Line }
-import ./message { Message, Inferred }
+import ./marks { Inferred }
+import ./message { Message }
 import ./mixlog { Problem, Written }
 import ./rules { is_one_line }
 import ./said

@@ -6,7 +6,8 @@ part proofs/traditional
 import time
 import ./arrival { Arrival, Yearless }
 import ./device
-import ./message { Message, Inferred }
+import ./marks { Inferred }
+import ./message { Message }
 import ./parts
 import ./priority { Priority }
 import ./promises { has_likely_names }

@@ -1,7 +1,7 @@
 // What routers, switches and firewalls add to a header: a counter, a host and a sequence number
 // before the time, a flag on the time, and a lone colon before the program.
 
-import ../message { Inferred }
+import ../marks { Inferred }
 import ../mixlog
 import ./drawn { Gear, digits_of, Part, jumble, Cuts }
 import ./helpers { now, relayed, line_if_any, expect_line, marks_element }

@@ -1,7 +1,8 @@
 // What the tests share: calls to the library as a collector makes them, and the marks' names.
 
 import ../line { Loss }
-import ../message { Message, Inferred }
+import ../marks { Inferred }
+import ../message { Message }
 import ../mixlog
 
 // This is 2027-01-06T00:00:00Z.

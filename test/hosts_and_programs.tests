@@ -1,6 +1,7 @@
 // Which words of a traditional message are its host and its program, and which stay text.
 
-import ../message { Message, Inferred }
+import ../marks { Inferred }
+import ../message { Message }
 import ../mixlog
 import ./drawn { Glyphs, plain, Name, name_of, Gear }
 import ./helpers { now, relayed, expect_line }

@@ -1,7 +1,7 @@
 // Marks are read back and kept by later relays. The mark that each guess gets is tested with that
 // guess, in the file on its subject.
 
-import ../message { Inferred }
+import ../marks { Inferred }
 import ../mixlog
 import ./helpers { now, address, relayed, line_if_any, expect_line, names_of, marks_element }
 

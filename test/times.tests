@@ -1,7 +1,7 @@
 // The forms of time that are read, and the years and offsets that are filled in.
 
 import time
-import ../message { Inferred }
+import ../marks { Inferred }
 import ../mixlog
 import ./drawn { Spaces, Part, jumble }
 import ./helpers { now, line_if_any, expect_line, names_of, marks_element }
