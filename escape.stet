@@ -8,6 +8,10 @@ part proofs/escape
 import ./format { escaped, first_escaped, first_size }
 import ./rules { can_cut, escape_length, is_one_line }
 
+// Where some bytes are written: in the free text, or between a field's quotes.
+pub type Place = text | value
+
+// These stand for themselves. In a value, RFC 5424 has a backslash before three of them.
 const plain_in_text = ascii_set_where(c => ' ' <= c <= '~')
 const plain_in_value = plain_in_text.without(`"\]`)
 
@@ -16,7 +20,7 @@ pub fn add_text(edit out: Text, bytes: [u8]) {
   claim if is_one_line(old out) { is_one_line(out) }
   claim out.bytes == (old out).bytes + escaped(bytes, :text)
 
-  add_escaped(edit out, bytes, plain_in_text)
+  add_escaped(edit out, bytes, :text)
 }
 
 // Appends what goes between a structured field's quotes.
@@ -24,18 +28,15 @@ pub fn add_value(edit out: Text, bytes: [u8]) {
   claim if is_one_line(old out) { is_one_line(out) }
   claim out.bytes == (old out).bytes + escaped(bytes, :value)
 
-  add_escaped(edit out, bytes, plain_in_value)
+  add_escaped(edit out, bytes, :value)
 }
 
-fn add_escaped(edit out: Text, bytes: [u8], plain: AsciiSet) {
-  spec place = if plain.has('"') { format.Place.text } else { format.Place.value }
-  proved require every byte: u8 {
-    plain.has(byte) == (' ' <= byte <= '~' and (plain.has('"') or byte is not '"' | '\\' | ']'))
-  }
-
+// This and `add_special` are inline, so that `place` is known where it's tested.
+inline fn add_escaped(edit out: Text, bytes: [u8], place: Place) {
   claim if is_one_line(old out) { is_one_line(out) }
   claim out.bytes == (old out).bytes + escaped(bytes, place)
 
+  plain = if place is :text { plain_in_text } else { plain_in_value }
   var rest = bytes
   while not rest.is_empty() {
     invariant out.bytes + escaped(rest, place) == (old out).bytes + escaped(bytes, place)
@@ -44,21 +45,21 @@ fn add_escaped(edit out: Text, bytes: [u8], plain: AsciiSet) {
     proof plain_run(rest, run.size, place)
     out.add(run.as_str())
     rest = rest[run.size..]
-    if not rest.is_empty() { rest = rest[add_special(edit out, rest)..] }
+    if not rest.is_empty() { rest = rest[add_special(edit out, rest, place)..] }
   }
 }
 
-// Appends the first character, or the first byte if that doesn't begin one. Returns its size.
-fn add_special(edit out: Text, bytes: [u8]) -> Size {
+// Appends the first character, which isn't plain, or the first byte if that doesn't begin one.
+// Returns its size.
+inline fn add_special(edit out: Text, bytes: [u8], place: Place) -> Size {
   require not bytes.is_empty()
+  proved require not is_plain(bytes[0], place)
   claim if is_one_line(old out) { is_one_line(out) }
   claim result == first_size(bytes)
-  claim if not is_plain(bytes[0], :value) {
-    out.bytes == (old out).bytes + first_escaped(bytes, :value)
-  }
+  claim out.bytes == (old out).bytes + first_escaped(bytes, place)
 
   byte = bytes[0]
-  if byte is '"' | '\\' | ']' {
+  if place is :value and byte is '"' | '\\' | ']' {
     out.push('\\')
     out.push(byte)
     return 1

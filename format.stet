@@ -3,6 +3,7 @@
 
 part proofs/format
 
+import ./escape { Place }
 import ./marks { Inferred }
 import ./message { Message, Element, Field }
 import ./stamp { Stamp }
@@ -126,9 +127,6 @@ pub spec fn mark_names(inferred: Inferred) -> [u8] {
 spec fn mark(is_set: Bool, name: [u8]) -> [u8] {
   if is_set { "," + name } else { [] }
 }
-
-// Where some bytes are written: in the free text, or between a field's quotes.
-pub type Place = text | value
 
 // Spells every character in turn, and each byte that isn't part of one.
 pub spec fn escaped(bytes: [u8], place: Place) -> [u8] {

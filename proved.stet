@@ -1,6 +1,7 @@
 // Checks the spelling in format.stet from a reader's side, since the code is only as right as that.
 
-import ./format { Place, escaped, first_escaped, first_size }
+import ./escape { Place }
+import ./format { escaped, first_escaped, first_size }
 
 // Escaping loses nothing. A sender's own "#" is left out, since its "#012" reads as a line feed.
 pub proof fn escapes_read_back(bytes: [u8], place: Place) {

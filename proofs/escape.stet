@@ -2,11 +2,11 @@
 
 part of escape
 
-spec fn is_plain(byte: u8, place: format.Place) -> Bool {
+spec fn is_plain(byte: u8, place: Place) -> Bool {
   ' ' <= byte <= '~' and (place is :text or byte is not '"' | '\\' | ']')
 }
 
-proof fn plain_run(bytes: [u8], size: Int, place: format.Place) {
+proof fn plain_run(bytes: [u8], size: Int, place: Place) {
   require 0 <= size <= bytes.size
   require every at in 0..size { is_plain(bytes[at], place) }
   decreases size
