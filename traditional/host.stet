@@ -42,8 +42,8 @@ fn read_early_host(bytes: [u8], arrival: Arrival) -> (Str, [u8])? {
 }
 
 // Reads what follows the time. Returns the message's host, which is `early_host` if one came before
-// the time, and its tag. The host or the program is empty if there's none.
-fn read_host_and_tag(bytes: [u8], early_host: Str) -> (Str, Tag) {
+// the time, and its tag. The host or the program is empty if there's none. It's inline for speed.
+inline fn read_host_and_tag(bytes: [u8], early_host: Str) -> (Str, Tag) {
   spec host = result.0
   spec program = result.1.program
   claim if early_host.size > 0 {
