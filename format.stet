@@ -1,7 +1,7 @@
 // How a message is spelled as a line, from RFC 5424 and README.md, for claims to judge the code by.
 // It calls none of the code that writes lines, and none of it is built.
 
-part proofs/format
+part proofs/format, proofs/undo_escapes
 
 import ./escape { Place }
 import ./marks { Inferred }

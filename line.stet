@@ -14,6 +14,9 @@ pub data Line { text: Text, loss: Loss }
 // The header and the marks alone take `needed` bytes.
 pub data NoRoom { needed: Size }
 
+// No text can be this long, so every field fits within it.
+const no_limit = Int.max_value()
+
 // Shortens the free text first, and drops fields only if the line is too long without it.
 pub fn within(entry: Message, limit: Size) -> Line fails NoRoom {
   spec whole = format.whole(entry)
@@ -41,15 +44,15 @@ pub fn within(entry: Message, limit: Size) -> Line fails NoRoom {
   var draft = whole_line(entry)
   if draft.text.size <= limit { return Line { text: draft.text, loss: :nothing } }
 
-  if draft.structure_end <= limit {
+  if draft.data_end <= limit {
     kept = escape.shorten(draft.text, limit).size
-    end = if kept > draft.text_start { kept } else { draft.structure_end }
+    end = if kept > draft.text_start { kept } else { draft.data_end }
     var text = take draft.text
     text.truncate(end)
     return Line { text, loss: :text }
   }
 
-  text = structure(entry, limit)
+  text = header_and_data(entry, limit)
   if text.size > limit { fail NoRoom { needed: text.size } }
   Line { text, loss: :fields }
 }
@@ -64,37 +67,35 @@ spec fn keeps_first_fields(line: [u8], entry: Message, limit: Int) -> Bool {
   }
 }
 
-// Between the structure and the free text there's a space, and perhaps a byte order mark.
-data WholeLine { text: Text, structure_end: Size, text_start: Size }
+// Between the structured data and the free text there's a space, and perhaps a byte order mark.
+data WholeLine { text: Text, data_end: Size, text_start: Size }
 
 fn whole_line(entry: Message) -> WholeLine {
   claim is_one_line(result.text)
-  claim result.structure_end <= result.text_start <= result.text.size
+  claim result.data_end <= result.text_start <= result.text.size
   claim result.text.bytes == format.whole(entry)
-  claim result.structure_end == format.without_text(entry).size
+  claim result.data_end == format.without_text(entry).size
   claim if not entry.text.is_empty() { result.text_start == format.before_text(entry).size }
-  claim can_cut(result.text, result.structure_end)
+  claim can_cut(result.text, result.data_end)
 
-  var text = structure(entry, Int.max_value())
-  structure_end = text.size
-  if entry.text.is_empty() {
-    return WholeLine { text, structure_end, text_start: structure_end }
-  }
+  var text = header_and_data(entry, no_limit)
+  data_end = text.size
+  if entry.text.is_empty() { return WholeLine { text, data_end, text_start: data_end } }
 
   text.push(' ')
   if entry.has_bom { text.add(message.bom) }
   text_start = text.size
   escape.add_text(edit text, entry.text)
-  WholeLine { text, structure_end, text_start }
+  WholeLine { text, data_end, text_start }
 }
 
 // Returns the header and the marks whatever their size, and then the fields that fit.
-fn structure(entry: Message, limit: Int) -> Text {
+fn header_and_data(entry: Message, limit: Int) -> Text {
   spec least = format.with_data(entry, []).size
   claim is_one_line(result)
   claim format.head(entry).is_prefix_of(result)
   claim least <= result.size <= max(least, limit)
-  claim if limit == Int.max_value() { result.bytes == format.without_text(entry) }
+  claim if limit == no_limit { result.bytes == format.without_text(entry) }
   claim result.bytes == format.without_text(entry) or keeps_first_fields(result, entry, limit)
 
   var out = head_of(entry)
@@ -146,7 +147,7 @@ fn add_element(edit out: Text, element: Element, limit: Int) -> Bool {
     out.bytes == (old out).bytes + format.element(element.id, element.fields)
   }
 
-  claim if limit == Int.max_value() { result }
+  claim if limit == no_limit { result }
   claim result or any pieces in 0..=element.fields.size {
     out.bytes == (old out).bytes + format.start_of(element, pieces)
       and old out.size + format.start_of(element, pieces + 1).size > limit

@@ -35,7 +35,7 @@ export fn Stamp.unix_micros(self) -> Int {
 pub const digits = ascii_set("0123456789")
 
 // Reads a number of exactly `width` digits.
-pub fn number_at(bytes: [u8], at: Size, width: Size) -> Int? {
+fn number_at(bytes: [u8], at: Size, width: Size) -> Int? {
   (try bytes.slice(at, at + width)).parse_digits(10)
 }
 

@@ -1,7 +1,7 @@
-// Checks the spelling in format.stet from a reader's side, since the code is only as right as that.
+// Shows that undoing the escapes gives back the bytes that were escaped. That checks the spelling
+// in format.stet from a reader's side, since the code is only as right as that.
 
-import ./escape { Place }
-import ./format { escaped, first_escaped, first_size }
+part of format
 
 // Escaping loses nothing. A sender's own "#" is left out, since its "#012" reads as a line feed.
 pub proof fn escapes_read_back(bytes: [u8], place: Place) {
@@ -22,7 +22,7 @@ proof fn first_reads_back(bytes: [u8], place: Place, rest: [u8]) {
     == bytes[..first_size(bytes)] + unescaped(rest, place)
 }
 
-pub spec fn unescaped(line: [u8], place: Place) -> [u8] {
+spec fn unescaped(line: [u8], place: Place) -> [u8] {
   decreases line.size
 
   if line.size == 0 { return [] }
