@@ -25,7 +25,6 @@ These are the ones that neither SPEC.md nor README.md gives.
 - A message is RFC 5424 if it begins with a priority, `1 `, and a valid time or `-`. A time of `-` stays `-`.
 
 ### Times
-- The sender's clock offset is minutes east of UTC, and not a measured drift.
 - A month's name may be in either case.
 - A date or a time of day that doesn't exist, such as February 30, counts as no time.
 - February 29 with no year goes to the nearest leap year, even if that's years ahead.
@@ -33,7 +32,6 @@ These are the ones that neither SPEC.md nor README.md gives.
 - A `*` or `.` before something that isn't a time sets no mark.
 
 ### Hosts and programs
-- After a traditional time, `name:` and a space, or `name[id]:`, is the program. One word before that is the host, if it's spelled as README.md says.
 - A lone `-` is never a name. In `- su[-]: hi` it means that there's no host and no process ID. In any other place in a traditional message, it's text, so a message that begins `-: Jan  5 23:59:01` has no time.
 - After the time, a lone colon with no host directly before it is text, as in `core1: Jan  5 23:59:01 : %SYS-5-RELOAD: now` and `Jan  5 23:59:01 - : su: hi`. No program is read after it, even if the collector gives a name.
 - Before the time, a host that ends in `::` still needs its own colon, as in `2001:db8:::`.
